@@ -1,0 +1,119 @@
+// The codes that carry a shortlist, such as 2A2K2-J2234-7TQ9M.
+//
+// A code is 15 digits in base 32. Ten are the shortlist, with a bit for each object. Four are a
+// seal, which ties it to its seed and its sender. The last makes the digits add up to a multiple of
+// 32, so that one wrong character is caught for certain, and not just by the seal's good odds.
+import sha256
+import ./facts { Role }
+import ./seed { Seed }
+import ./shortlist { Shortlist }
+
+const digit_count = 15
+const digits_per_block = 5
+
+type Digit = u64 where it < 32
+type Digits = [Digit; digit_count]
+
+pub table BadCode | message: Str {
+  stray_character | "Codes have only letters and digits, and never 0, 1, I or O."
+  wrong_length    | "A code has 15 letters and digits."
+  mistyped        | "A character is mistyped."
+  own_side        | "That code is from your own side. Did you both choose the same one?"
+  wrong_seal      | "That code is garbled, or it's for another seed."
+}
+
+// 0, 1, I and O are left out, since they're mistaken for each other.
+const symbols = "23456789ABCDEFGHJKLMNPQRSTUVWXYZ"
+
+fn symbol(digit: Digit) -> u8 {
+  claim result < 128 and digit_of(result) == digit
+
+  symbols[digit]
+}
+
+fn digit_of(typed: u8) -> Digit? {
+  upper = typed.upper_ascii()
+  match upper {
+    '2'..='9' => u64(upper - '2')
+    'A'..='H' => u64(upper - 'A' + 8)
+    'J'..='N' => u64(upper - 'J' + 16)
+    'P'..='Z' => u64(upper - 'P' + 21)
+    else => none
+  }
+}
+
+fn is_separator(typed: u8) -> Bool { typed is '-' | ' ' }
+
+fn is_allowed(typed: u8) -> Bool { is_separator(typed) or digit_of(typed) is not none }
+
+// Returns a number's digit, counting from the lowest.
+fn digit_at(number: u64, place: Int) -> Digit {
+  require 0 <= place < 10
+
+  (number >> (5 * place)) & 31
+}
+
+fn fingerprint(game: Seed, sender: Role, list: Shortlist) -> u64 {
+  sha256.sha256("{sender.name} {list.bits} {game.words}").load_le64(0)
+}
+
+// The lowest bit is the sender, so the two sides never have a code in common.
+fn seal(game: Seed, sender: Role, list: Shortlist) -> u64 {
+  (fingerprint(game, sender, list) <<% 1) | u64(Int(sender))
+}
+
+fn pack(list: Shortlist, sealed: u64) -> Digits {
+  claim unpack(result) == list
+  claim result.sum() % 32 == 0
+
+  var digits: Digits = [0; digit_count]
+  for place in 0..10 { digits[place] = digit_at(list.bits, place) }
+  for place in 0..4 { digits[10 + place] = digit_at(sealed, place) }
+  digits[14] = (32 - digits.sum() % 32) % 32
+  digits
+}
+
+fn unpack(digits: [Digit]) -> Shortlist {
+  require digits.size == digit_count
+
+  var bits: u64 = 0
+  for place in 0..10 { bits |= digits[place] << (5 * place) }
+  Shortlist { bits }
+}
+
+spec fn digits_in(typed: [u8]) -> [Digit] { typed.filter_map(byte => digit_of(byte)) }
+
+fn write_digits(digits: [Digit]) -> Text {
+  claim digits_in(result.bytes) == digits
+  claim every byte in result.bytes { is_allowed(byte) }
+
+  var written = ""
+  for at, digit in digits {
+    if at > 0 and at % digits_per_block == 0 { written.push('-') }
+    written.push(symbol(digit))
+  }
+
+  written
+}
+
+fn read_digits(typed: Str) -> List<Digit> {
+  if not typed.bytes.all(byte => is_allowed(byte)) { fail BadCode.stray_character }
+
+  digits = typed.bytes.filter_map(byte => digit_of(byte))
+  if digits.size != digit_count { fail BadCode.wrong_length }
+  if digits.sum() % 32 != 0 { fail BadCode.mistyped }
+  digits
+}
+
+pub fn encode(game: Seed, sender: Role, list: Shortlist) -> Text {
+  write_digits(pack(list, seal(game, sender, list)))
+}
+
+// Reads a code that `sender` made. Case, dashes and spaces make no difference.
+pub fn decode(game: Seed, sender: Role, typed: Str) -> Shortlist {
+  digits = read_digits(typed)
+  list = unpack(digits)
+  if digits == pack(list, seal(game, sender, list)) { return list }
+  if digits == pack(list, seal(game, sender.partner(), list)) { fail BadCode.own_side }
+  fail BadCode.wrong_seal
+}

@@ -1,0 +1,53 @@
+fn seed_of(words: Str) -> Seed { Seed.parse(words) else panic("no words") }
+
+fn sample_list() -> Shortlist { Shortlist.matching(id => id is 0 | 7 | 23 | 49) }
+
+fn sample_code() -> Text { encode(seed_of("paper moon"), :conservator, sample_list()) }
+
+fn read(typed: Str) -> Shortlist { decode(seed_of("paper moon"), :conservator, typed) }
+
+test "a code restores its shortlist" (game: Seed, sender: Role, list: Shortlist) {
+  expect decode(game, sender, encode(game, sender, list)) == list
+}
+
+test "a code's first ten characters are its objects, five to a character" {
+  expect sample_code().starts_with("3622A-2222J-") and sample_code().size == 17
+}
+
+test "case, dashes and spaces make no difference" {
+  sent = sample_code()
+  expect read(sent.lower_ascii()) == sample_list()
+  expect read(sent.replace("-", "")) == sample_list()
+  expect read(" {sent.replace("-", " ")} ") == sample_list()
+}
+
+test "every way to mistype one character is refused" {
+  sent = sample_code()
+  for at, meant in sent.bytes {
+    for byte in u8(' ')..='~' {
+      if byte.upper_ascii() == meant or (byte == ' ' and meant == '-') { continue }
+      expect read("{sent[..at]}{Char(byte)}{sent[at + 1..]}") fails _
+    }
+
+    expect read("{sent[..at]}é{sent[at + 1..]}") fails :stray_character
+  }
+}
+
+test "a character that's dropped, doubled or swapped with the next is refused" {
+  sent = sample_code().replace("-", "")
+  for at in 0..sent.size {
+    expect read(sent[..at] + sent[at + 1..]) fails :wrong_length
+    expect read(sent[..at + 1] + sent[at..]) fails :wrong_length
+    if at > 0 and sent[at - 1] != sent[at] {
+      swapped = "{sent[..at - 1]}{Char(sent[at])}{Char(sent[at - 1])}{sent[at + 1..]}"
+      expect read(swapped) fails :wrong_seal
+    }
+  }
+}
+
+test "a refusal says what went wrong" {
+  expect read("") fails :wrong_length
+  expect read("4" + sample_code()[1..]) fails :mistyped
+  expect decode(seed_of("paper moon"), :archivist, sample_code()) fails :own_side
+  expect decode(seed_of("paper moons"), :conservator, sample_code()) fails :wrong_seal
+}
