@@ -96,7 +96,16 @@ fn write_digits(digits: [Digit]) -> Text {
   written
 }
 
+spec fn is_well_formed(typed: [u8]) -> Bool {
+  (every byte in typed { is_allowed(byte) })
+    and digits_in(typed).size == digit_count
+    and digits_in(typed).sum() % 32 == 0
+}
+
 fn read_digits(typed: Str) -> List<Digit> {
+  claim succeeds == is_well_formed(typed.bytes)
+  claim if succeeds { result == digits_in(typed.bytes) }
+
   if not typed.bytes.all(byte => is_allowed(byte)) { fail BadCode.stray_character }
 
   digits = typed.bytes.filter_map(byte => digit_of(byte))
@@ -111,9 +120,72 @@ pub fn encode(game: Seed, sender: Role, list: Shortlist) -> Text {
 
 // Reads a code that `sender` made. Case, dashes and spaces make no difference.
 pub fn decode(game: Seed, sender: Role, typed: Str) -> Shortlist {
+  claim if not is_well_formed(typed.bytes) { fails }
+  claim if typed.bytes.any(byte => byte >= 128) { fails }
+
   digits = read_digits(typed)
   list = unpack(digits)
   if digits == pack(list, seal(game, sender, list)) { return list }
   if digits == pack(list, seal(game, sender.partner(), list)) { fail BadCode.own_side }
   fail BadCode.wrong_seal
+}
+
+// A code is always accepted, and restores exactly the shortlist that was sent.
+pub fn restores_shortlist(game: Seed, sender: Role, list: Shortlist) -> Bool {
+  claim succeeds and result
+
+  decode(game, sender, encode(game, sender, list)) == list
+}
+
+// `typed` is `sent` with another character at `at`. The same letter in the other case isn't a typo,
+// and nor is a space for a dash.
+spec fn has_one_typo(sent: [u8], typed: [u8], at: Int) -> Bool {
+  typed.size == sent.size
+    and 0 <= at < sent.size
+    and typed[..at] == sent[..at]
+    and typed[at + 1..] == sent[at + 1..]
+    and typed[at].upper_ascii() != sent[at].upper_ascii()
+    and not (typed[at] is '-' | ' ' and sent[at] is '-' | ' ')
+}
+
+// A code with one mistyped character is always refused.
+pub fn refuses_typo(
+  game: Seed,
+  sender: Role,
+  list: Shortlist,
+  typed: Str,
+  at: Int,
+) -> ProofOnly<Bool> {
+  claim result
+
+  sent = encode(game, sender, list)
+  proof typo_is_ill_formed(sent.bytes, typed.bytes, at)
+  _ = decode(game, sender, typed) catch _ { return proof_only(true) }
+  proof_only(not has_one_typo(sent.bytes, typed.bytes, at))
+}
+
+// A typo brings in a stray character, changes the number of digits, or moves their sum by less than
+// 32.
+proof fn typo_is_ill_formed(sent: [u8], typed: [u8], at: Int) {
+  claim if is_well_formed(sent) and has_one_typo(sent, typed, at) { not is_well_formed(typed) }
+
+  if has_one_typo(sent, typed, at) {
+    digits_around(sent, at)
+    digits_around(typed, at)
+  }
+}
+
+proof fn digits_around(typed: [u8], at: Int) {
+  require 0 <= at < typed.size
+
+  claim digits_in(typed).size
+    == digits_in(typed[..at]).size
+      + (if digit_of(typed[at]) is none { 0 } else { 1 })
+      + digits_in(typed[at + 1..]).size
+  claim digits_in(typed).sum()
+    == digits_in(typed[..at]).sum()
+      + (digit_of(typed[at]) else 0)
+      + digits_in(typed[at + 1..]).sum()
+
+  prove typed == typed[..at] + [typed[at]] + typed[at + 1..]
 }
