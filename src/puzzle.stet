@@ -2,7 +2,7 @@
 // to the draws, or to what's accepted, gives every seed a new puzzle.
 import random { Rng }
 import ./clue { Clue, Condition, Group }
-import ./facts { Facet, Role, family_count, value_count }
+import ./facts { Facet, Role, Value, family_count, value_count }
 import ./museum { Museum, Object, ObjectId, object_count }
 import ./seed { Seed }
 
@@ -143,4 +143,58 @@ fn par_for(hand: [Clue], other_hand: [Clue]) -> Int {
   if first == second { 2 * first + 1 } else { 2 * max(first, second) }
 }
 
-pub fn Puzzle.par(self) -> Int { par_for(@conservator_clues, @archivist_clues) }
+// An object as one partner sees it. The facts are in the order of their role's facets.
+pub data Card { name: Text, facts: [Value; 2] }
+
+// All that one partner may know while the game is on.
+pub data Half { title: Text, cards: List<Card>, clues: List<Clue>, par: Int }
+
+pub fn Puzzle.half(self, role: Role) -> Half {
+  claim result.clues == if role is :conservator { @conservator_clues } else { @archivist_clues }
+  claim every held in result.clues {
+    not role.sees(held.facet) and role.partner().sees(held.facet)
+  }
+
+  claim result.cards.size == object_count
+  claim every id, object in @place.objects {
+    result.cards[id].name == object.name
+      and result.cards[id].facts == match role {
+        :conservator => [object.fact(:material), object.fact(:maker)]
+        :archivist => [object.fact(:room), object.fact(:history)]
+      }
+  }
+
+  [first, second] = role.facets
+  Half {
+    title: @place.title,
+    cards: @place.objects.map(object => Card {
+      name: object.name,
+      facts: [object.fact(first), object.fact(second)],
+    }),
+    clues: if role is :conservator { @conservator_clues } else { @archivist_clues },
+    par: par_for(@conservator_clues, @archivist_clues),
+  }
+}
+
+// An object with all of its facts.
+pub data Exhibit { id: ObjectId, object: Object }
+
+pub data Verdict { named: Exhibit, answer: Exhibit, broken_clues: List<Clue> }
+
+pub fn Verdict.is_right(self) -> Bool { @named.id == @answer.id }
+
+pub fn Puzzle.judge(self, id: ObjectId) -> Verdict {
+  // Nobody loses with an object that fits all of the clues, or wins with one that doesn't.
+  claim result.is_right()
+    == (fits_every(@conservator_clues, @place.objects[id], @place)
+      and fits_every(@archivist_clues, @place.objects[id], @place))
+
+  object = @place.objects[id]
+  Verdict {
+    named: Exhibit { id, object },
+    answer: Exhibit { id: @answer, object: @place.objects[@answer] },
+    broken_clues: (@conservator_clues + @archivist_clues).filter(
+      held => not held.fits(object, @place)
+    ),
+  }
+}
