@@ -1,0 +1,93 @@
+// One partner's side of a game: whose turn it is, the codes that have passed, and how it ends. The
+// puzzle is private to this module, so the screen can't show more than this partner's half.
+import ./code
+import ./facts { Role }
+import ./museum { ObjectId }
+import ./puzzle { Half, Puzzle, Verdict }
+import ./seed { Seed }
+import ./shortlist { Shortlist }
+
+pub data Exchange { sender: Role, list: Shortlist }
+
+pub table Refusal | message: Str {
+  not_your_turn   | "It's your partner's turn. Enter their code before you send another."
+  game_over       | "The game is over."
+}
+
+pub type Game {
+  pub readonly seed: Seed,
+  pub readonly role: Role,
+  pub readonly half: Half,
+  pub readonly exchanges: List<Exchange> = [],
+  pub readonly named: ObjectId? = none,
+  puzzle: Puzzle,
+}
+  // No code is counted twice.
+  claim every exchange in @exchanges { @exchanges.count(other => other == exchange) == 1 }
+  // You never send twice in a row.
+  claim every at in 1..@exchanges.size {
+    @exchanges[at - 1].sender != @role or @exchanges[at].sender != @role
+  }
+
+pub fn Game.new(take chosen: Seed, role: Role) -> Game {
+  drawn = Puzzle.from_seed(chosen)
+  Game { seed: chosen, role, half: drawn.half(role), puzzle: drawn }
+}
+
+// Either partner may begin.
+pub fn Game.is_my_turn(self) -> Bool { @exchanges.last()?.sender != @role }
+
+pub fn Game.code_for(self, exchange: Exchange) -> Text {
+  code.encode(@seed, exchange.sender, exchange.list)
+}
+
+// Returns the exchange's position. Sending a shortlist again is free.
+pub fn Game.send(edit self, list: Shortlist) -> Size {
+  claim if succeeds { @exchanges[result] == Exchange { sender: @role, list } }
+
+  @record(Exchange { sender: @role, list })
+}
+
+// Returns the exchange's position. Entering a code again is free.
+pub fn Game.receive(edit self, typed: Str) -> Size {
+  // A code that's refused costs nothing.
+  claim if fails { identical(self, old self) }
+
+  sender = @role.partner()
+  @record(Exchange { sender, list: code.decode(@seed, sender, typed) })
+}
+
+// A partner's code is welcome at any time, since messages can cross.
+fn Game.record(edit self, exchange: Exchange) -> Size {
+  claim fails
+    == old (@named is not none
+      or (exchange.sender == @role and not @is_my_turn() and not @exchanges.has(exchange)))
+  claim if fails or old @exchanges.has(exchange) {
+    identical(self, old self)
+  } else {
+    @exchanges == old @exchanges + [exchange]
+  }
+
+  claim if succeeds { @exchanges[result] == exchange }
+
+  if @named is not none { fail Refusal.game_over }
+  if @exchanges.find(exchange) is some(at) { return at }
+  if exchange.sender == @role and not @is_my_turn() { fail Refusal.not_your_turn }
+
+  @exchanges.push(exchange)
+  @exchanges.size - 1
+}
+
+// Ends the game. There's no second guess.
+pub fn Game.name_object(edit self, id: ObjectId) {
+  claim @named == ((old @named) else id)
+
+  if @named is none { @named = id }
+}
+
+pub fn Game.verdict(self) -> Verdict? {
+  // The answer stays hidden until an object is named.
+  claim (result is none) == (@named is none)
+
+  @puzzle.judge(try @named)
+}
