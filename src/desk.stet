@@ -1,0 +1,84 @@
+// A partner's work in progress: what they've crossed out, what they've shortlisted and where
+// they're looking.
+import ./facts { Value, value_count }
+import ./game { Game }
+import ./museum { ObjectId }
+import ./shortlist { Shortlist }
+
+// One of the two facets that this partner sees.
+pub type Column = Int where 0 <= it < 2
+
+pub type CrossedOut = [[Bool; value_count]; 2]
+
+pub type Page = catalog | shortlist | exchange(Size)
+
+pub data Desk {
+  game: Game,
+  crossed_out: CrossedOut = [[false; value_count]; 2],
+  shortlist: Shortlist = Shortlist {},
+  page: Page = :catalog,
+  selected_row: Size = 0,
+  selected_values: [Value; 2] = [0, 0],
+}
+
+pub fn Desk.passes_filter(self, id: ObjectId) -> Bool {
+  [first, second] = @game.half.cards[id].facts
+  not @crossed_out[0][first] and not @crossed_out[1][second]
+}
+
+// The filter hides objects only in the catalog. A shortlist is always shown whole, since a clue may
+// depend on any object in it.
+pub fn Desk.shown(self) -> Shortlist {
+  claim if @page is :exchange(at) { result == @game.exchanges[at].list }
+
+  match @page {
+    :catalog => Shortlist.matching(id => @passes_filter(id))
+    :shortlist => @shortlist
+    :exchange(at) => @game.exchanges[at].list
+  }
+}
+
+pub fn Desk.selected_object(self) -> ObjectId? { @shown().ids().get(@selected_row) }
+
+// How many of the objects on this page have the value.
+pub fn Desk.tally(self, column: Column, value: Value) -> Size {
+  @shown().ids().count(id => @game.half.cards[id].facts[column] == value)
+}
+
+pub fn Desk.pages(self) -> List<Page> {
+  var pages: List<Page> = [:catalog, :shortlist]
+  for at in 0..@game.exchanges.size { pages.push(:exchange(at)) }
+  pages
+}
+
+pub fn Desk.open_page(edit self, page: Page) { (@page, @selected_row) = (page, 0) }
+
+pub fn Desk.turn_page(edit self, step: Int) {
+  pages = @pages()
+  at = pages.find(@page) else panic("exchanges are never removed")
+  @open_page(pages[(at + step).floor_mod(pages.size)])
+}
+
+pub fn Desk.toggle_crossed_out(edit self, column: Column) {
+  edit is_out = @crossed_out[column][@selected_values[column]]
+  is_out = not is_out
+}
+
+pub fn Desk.reset_filter(edit self, column: Column) { @crossed_out[column] = [false; value_count] }
+
+pub fn Desk.toggle_selected_object(edit self) {
+  selected = @selected_object() else return
+  @shortlist.toggle(Shortlist.matching(id => id == selected))
+}
+
+// A clue's group includes objects that the filter hides, so this ignores the filter.
+pub fn Desk.toggle_group(edit self, column: Column) {
+  group = Shortlist.matching(id => @game.half.cards[id].facts[column] == @selected_values[column])
+  @shortlist.toggle(group)
+}
+
+// Makes the shortlist exactly the objects on this page that pass the filter.
+pub fn Desk.shortlist_passing(edit self) {
+  shown = @shown()
+  @shortlist = Shortlist.matching(id => shown.has(id) and @passes_filter(id))
+}

@@ -1,0 +1,32 @@
+// A partner at a terminal of their own, for the tests of the screen.
+import extra/term_ui as ui
+import ./desk { Desk }
+import ./facts { Role }
+import ./game { Game }
+import ./seed { Seed }
+import ./view
+
+pub const up = "\x1b[A"
+pub const down = "\x1b[B"
+pub const right = "\x1b[C"
+pub const left = "\x1b[D"
+
+pub data Player { state: Desk, session: ui.Session }
+
+pub fn Player.new(role: Role, words: Str = "paper moon") -> Player {
+  chosen = Seed.parse(words) else panic("no words")
+  var seated = Player {
+    state: Desk { game: Game.new(chosen, role) },
+    session: ui.Session.new((80, 24)),
+  }
+
+  _ = seated.press("")
+  seated
+}
+
+// Returns the text on the screen after these keys.
+pub fn Player.press(edit self, keys: Str) -> Text {
+  @session.send_keys(keys, uses_alt: false)
+  edit state = @state
+  @session.render((edit provider) => with ui.View = edit provider { view.show(edit state) }).text()
+}

@@ -1,0 +1,6 @@
+import extra/tui { Style }
+
+pub const heading = Style { color: :yellow, bold: true }
+pub const muted = Style { dim: true }
+pub const good = Style { color: :green, bold: true }
+pub const bad = Style { color: :red, bold: true }
