@@ -1,7 +1,9 @@
 // A partner's work in progress: what they've crossed out, what they've shortlisted and where
 // they're looking.
+import unicode
+import ./code { BadCode }
 import ./facts { Value, value_count }
-import ./game { Game }
+import ./game { Game, Refusal }
 import ./museum { ObjectId }
 import ./shortlist { Shortlist }
 
@@ -12,6 +14,10 @@ pub type CrossedOut = [[Bool; value_count]; 2]
 
 pub type Page = catalog | shortlist | exchange(Size)
 
+pub data CodeEntry { typed: Text = "", problem: Text = "" }
+
+pub type Dialog = notice(Text) | send | enter_code(CodeEntry)
+
 pub data Desk {
   game: Game,
   crossed_out: CrossedOut = [[false; value_count]; 2],
@@ -19,6 +25,7 @@ pub data Desk {
   page: Page = :catalog,
   selected_row: Size = 0,
   selected_values: [Value; 2] = [0, 0],
+  dialog: Dialog? = none,
 }
 
 pub fn Desk.passes_filter(self, id: ObjectId) -> Bool {
@@ -81,4 +88,41 @@ pub fn Desk.toggle_group(edit self, column: Column) {
 pub fn Desk.shortlist_passing(edit self) {
   shown = @shown()
   @shortlist = Shortlist.matching(id => shown.has(id) and @passes_filter(id))
+}
+
+pub fn Desk.ask_to_send(edit self) {
+  @dialog = if not @game.is_my_turn() {
+    :notice(Refusal.not_your_turn.message)
+  } else if @shortlist.is_empty() {
+    :notice("Your shortlist is empty. Press Space to put objects on it.")
+  } else {
+    :send
+  }
+}
+
+// The list that's sent gets a page of its own, so the next one starts empty.
+pub fn Desk.send(edit self) {
+  at = @game.send(@shortlist) catch refusal {
+    @dialog = :notice(refusal.message)
+    return
+  }
+
+  (@shortlist, @dialog) = (Shortlist {}, none)
+  @open_page(:exchange(at))
+}
+
+// A code that's refused stays in the dialog, to be corrected.
+pub fn Desk.enter_code(edit self, typed: Str) {
+  at = @game.receive(unicode.trim(typed)) catch e {
+    problem = match e {
+      BadCode(bad) => bad.message
+      Refusal(refusal) => refusal.message
+    }
+
+    @dialog = :enter_code(CodeEntry { typed, problem })
+    return
+  }
+
+  @dialog = none
+  @open_page(:exchange(at))
 }

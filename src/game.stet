@@ -37,6 +37,10 @@ pub fn Game.new(take chosen: Seed, role: Role) -> Game {
 // Either partner may begin.
 pub fn Game.is_my_turn(self) -> Bool { @exchanges.last()?.sender != @role }
 
+pub fn Game.score(self) -> Text {
+  "{@exchanges.size.with_noun("exchange", "exchanges")}, par {@half.par}"
+}
+
 pub fn Game.code_for(self, exchange: Exchange) -> Text {
   code.encode(@seed, exchange.sender, exchange.list)
 }

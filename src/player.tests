@@ -30,3 +30,11 @@ pub fn Player.press(edit self, keys: Str) -> Text {
   edit state = @state
   @session.render((edit provider) => with ui.View = edit provider { view.show(edit state) }).text()
 }
+
+pub fn code_on(screen: Str) -> Text {
+  (_, some(rest)) = screen.cut_text("to your partner: ") else panic("no code on {screen}")
+  rest[..17]
+}
+
+// Sends the shortlist, and reads its code off the screen.
+pub fn Player.send(edit self) -> Text { code_on(@press("s\r")) }

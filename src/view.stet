@@ -1,7 +1,8 @@
 // The game's screen, and the keys that work all over it.
 import extra/term_ui as ui
 import ./catalog_view
-import ./desk { Desk }
+import ./desk { CodeEntry, Desk }
+import ./dialogs
 import ./game { Game }
 import ./hints
 import ./shortlist { Shortlist }
@@ -11,9 +12,25 @@ pub fn show(edit state: Desk) {
   title_bar(state.game)
   catalog_view.show(edit state)
   clue_list(state.game)
+  status_line(state)
   key_hints()
+  if state.dialog is none { handle_keys(edit state) } else { dialogs.show(edit state) }
+}
 
-  turn_pages_on_tab(edit state)
+fn handle_keys(edit state: Desk) {
+  ui.intercept_keys(event => {
+    match event {
+      // Tab would otherwise move the focus, which the arrows do here.
+      :key(:tab, mods) => state.turn_page(if mods.has_shift { -1 } else { 1 })
+      :paste(typed) => state.enter_code(typed)
+      else => return false
+    }
+
+    true
+  })
+
+  if ui.is_pressed(:char('s')) { state.ask_to_send() }
+  if ui.is_pressed(:char('e')) { state.dialog = :enter_code(CodeEntry {}) }
   if ui.is_pressed(:char('a')) { state.shortlist_passing() }
   if ui.is_pressed(:char('c')) { state.shortlist = Shortlist {} }
   if ui.is_pressed(:char('q')) { ui.quit() }
@@ -32,6 +49,30 @@ fn clue_list(current: Game) {
     style: styles.heading,
   )
   for held in current.half.clues { ui.label("  • {held.sentence()}") }
+}
+
+fn status_line(state: Desk) {
+  current = state.game
+  ui.row(gap: 1, padding: (1, 0), () => {
+    if state.page is :exchange(at) and current.exchanges[at].sender == current.role {
+      ui.label(
+        "Message this to your partner: {current.code_for(current.exchanges[at])}",
+        style: styles.good,
+      )
+    } else {
+      ui.label(whose_turn(current), style: styles.good)
+    }
+
+    ui.label(current.score(), align: :right, width: :fill)
+  })
+}
+
+fn whose_turn(current: Game) -> Text {
+  if current.exchanges.is_empty() {
+    return "Tell each other your clues. Either of you may begin."
+  }
+
+  if current.is_my_turn() { "It's your turn to send." } else { "Waiting for your partner's code." }
 }
 
 fn key_hints() {
@@ -53,14 +94,5 @@ fn key_hints() {
     ])
   }
 
-  hints.show([("q", "quit")])
-}
-
-// Tab would otherwise move the focus, which the arrows do here.
-fn turn_pages_on_tab(edit state: Desk) {
-  ui.intercept_keys(event => {
-    :key(:tab, mods) = event else return false
-    state.turn_page(if mods.has_shift { -1 } else { 1 })
-    true
-  })
+  hints.show([("s", "send ★"), ("e", "enter a code"), ("q", "quit")])
 }

@@ -36,3 +36,43 @@ test "a shortlists just what's left" {
   var ann = Player.new(:archivist)
   expect ann.press("{right} xa\x1b[Z").contains("Your shortlist: 45 objects, 0 ruled out")
 }
+
+test "a shortlist arrives whole, whatever the partner has crossed out or shortlisted" {
+  var ann = Player.new(:conservator), ben = Player.new(:archivist)
+  _ = ann.press(" {down}{down} ")
+  _ = ben.press("{down} {right}" + "x{down}".repeat(10))
+  screen = ben.press("e{ann.send()}\r")
+  expect screen.contains("Code 1, received: 2 objects, 2 ruled out")
+  expect screen.contains("Hollow Spindle") and screen.contains("Sleepless Astrolabe")
+  expect screen.contains("your turn") and screen.contains("1 exchange, par 4")
+  expect ben.state.shortlist.ids() == [1] and ann.state.shortlist.is_empty()
+}
+
+test "a mistyped code costs no turn, and stays there to be corrected" {
+  var ann = Player.new(:conservator), ben = Player.new(:archivist)
+  _ = ann.press(" ")
+  sent = ann.send()
+  slip = if sent.ends_with("Q") { "R" } else { "Q" }
+  screen = ben.press("e{sent[..16]}{slip}\r")
+  expect screen.contains("A character is mistyped. No turn was used.")
+  expect screen.contains("0 exchanges")
+  expect ben.press("\x7f{sent[16..]}\r").contains("Code 1, received: 1 object,")
+}
+
+test "a code can be pasted, with or without its dialog" {
+  var ann = Player.new(:conservator), ben = Player.new(:archivist)
+  _ = ann.press("a")
+  paste = "\x1b[200~{ann.send()}\r\x1b[201~"
+  expect ben.press(each(paste, "e{paste}\r")).contains("received: 50 objects")
+}
+
+test "nothing is sent from an empty shortlist, after Esc or out of turn" {
+  var ann = Player.new(:conservator)
+  expect ann.press("s").contains("Your shortlist is empty")
+  expect ann.press("\r s\x1b").contains("0 exchanges")
+  sent = ann.send()
+  expect ann.press("\t{down} s").contains("It's your partner's turn")
+
+  screen = ann.press("\r\t\t")
+  expect screen.contains(sent) and screen.contains("1 exchange,")
+}

@@ -1,0 +1,47 @@
+// The dialogs that open over the game's screen.
+import extra/term_ui as ui
+import ./desk { CodeEntry, Desk }
+import ./hints
+import ./styles
+
+pub fn show(edit state: Desk) {
+  dialog = state.dialog else return
+  match dialog {
+    :notice(message) => notice(edit state, message)
+    :send => confirm_send(edit state)
+    :enter_code(entry) => enter_code(edit state, entry)
+  }
+}
+
+fn notice(edit state: Desk, message: Str) {
+  ui.dialog("notice", "Not yet", gap: 1, () => {
+    ui.text(message)
+    hints.show([("Esc", "back")])
+    if ui.is_pressed(:escape) or ui.is_pressed(:enter) { state.dialog = none }
+  })
+}
+
+fn confirm_send(edit state: Desk) {
+  ui.dialog("send", "Send your shortlist", gap: 1, () => {
+    count = state.shortlist.ids().size.with_noun("object", "objects")
+    ui.text("Make a code for {count}? That's your turn.")
+    hints.show([("Enter", "make the code"), ("Esc", "back")])
+    if ui.is_pressed(:enter) { state.send() }
+    if ui.is_pressed(:escape) { state.dialog = none }
+  })
+}
+
+fn enter_code(edit state: Desk, take entry: CodeEntry) {
+  ui.dialog("enter code", "Enter your partner's code", gap: 1, () => {
+    is_submitted = ui.text_input("code", edit entry.typed, placeholder: "XXXXX-XXXXX-XXXXX")
+    if not entry.problem.is_empty() {
+      ui.text("{entry.problem} No turn was used.", style: styles.bad)
+    }
+
+    hints.show([("Enter", "open it"), ("Esc", "back")])
+
+    state.dialog = :enter_code(entry)
+    if is_submitted { state.enter_code(entry.typed) }
+    if ui.is_pressed(:escape) { state.dialog = none }
+  })
+}
