@@ -16,7 +16,7 @@ pub type Page = catalog | shortlist | exchange(Size)
 
 pub data CodeEntry { typed: Text = "", problem: Text = "" }
 
-pub type Dialog = notice(Text) | send | enter_code(CodeEntry)
+pub type Dialog = notice(Text) | send | enter_code(CodeEntry) | name(ObjectId)
 
 pub data Desk {
   game: Game,
@@ -125,4 +125,12 @@ pub fn Desk.enter_code(edit self, typed: Str) {
 
   @dialog = none
   @open_page(:exchange(at))
+}
+
+pub fn Desk.ask_to_name(edit self) {
+  @dialog = if @selected_object() is some(id) {
+    :name(id)
+  } else {
+    :notice("There's no object on this page to name.")
+  }
 }

@@ -2,6 +2,7 @@
 import extra/term_ui as ui
 import ./desk { CodeEntry, Desk }
 import ./hints
+import ./museum { ObjectId }
 import ./styles
 
 pub fn show(edit state: Desk) {
@@ -10,6 +11,7 @@ pub fn show(edit state: Desk) {
     :notice(message) => notice(edit state, message)
     :send => confirm_send(edit state)
     :enter_code(entry) => enter_code(edit state, entry)
+    :name(id) => confirm_name(edit state, id)
   }
 }
 
@@ -43,5 +45,20 @@ fn enter_code(edit state: Desk, take entry: CodeEntry) {
     state.dialog = :enter_code(entry)
     if is_submitted { state.enter_code(entry.typed) }
     if ui.is_pressed(:escape) { state.dialog = none }
+  })
+}
+
+// This can't be undone, so it takes a key that nobody presses by habit.
+fn confirm_name(edit state: Desk, id: ObjectId) {
+  ui.dialog("name", "Name the object", gap: 1, () => {
+    ui.text("Is it No. {id + 1}, the {state.game.half.cards[id].name}?", style: styles.heading)
+    ui.text("Right or wrong, this ends the game.")
+    hints.show([("y", "name it"), ("Esc", "back")])
+    if ui.is_pressed(:char('y')) {
+      state.game.name_object(id)
+      state.dialog = none
+    }
+
+    if ui.is_pressed(:escape) or ui.is_pressed(:char('n')) { state.dialog = none }
   })
 }

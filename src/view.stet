@@ -3,6 +3,7 @@ import extra/term_ui as ui
 import ./catalog_view
 import ./desk { CodeEntry, Desk }
 import ./dialogs
+import ./ending
 import ./game { Game }
 import ./hints
 import ./shortlist { Shortlist }
@@ -10,6 +11,8 @@ import ./styles
 
 pub fn show(edit state: Desk) {
   title_bar(state.game)
+  if state.game.verdict() is some(verdict) { return ending.show(state.game, verdict) }
+
   catalog_view.show(edit state)
   clue_list(state.game)
   status_line(state)
@@ -31,6 +34,7 @@ fn handle_keys(edit state: Desk) {
 
   if ui.is_pressed(:char('s')) { state.ask_to_send() }
   if ui.is_pressed(:char('e')) { state.dialog = :enter_code(CodeEntry {}) }
+  if ui.is_pressed(:char('n')) { state.ask_to_name() }
   if ui.is_pressed(:char('a')) { state.shortlist_passing() }
   if ui.is_pressed(:char('c')) { state.shortlist = Shortlist {} }
   if ui.is_pressed(:char('q')) { ui.quit() }
@@ -94,5 +98,5 @@ fn key_hints() {
     ])
   }
 
-  hints.show([("s", "send ★"), ("e", "enter a code"), ("q", "quit")])
+  hints.show([("s", "send ★"), ("e", "enter a code"), ("n", "name the object"), ("q", "quit")])
 }

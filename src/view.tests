@@ -76,3 +76,50 @@ test "nothing is sent from an empty shortlist, after Esc or out of turn" {
   screen = ann.press("\r\t\t")
   expect screen.contains(sent) and screen.contains("1 exchange,")
 }
+
+test "naming needs a y, and a wrong name shows the answer and the clues that it broke" {
+  var ann = Player.new(:conservator)
+  expect ann.press("n\r").contains("Is it No. 1, the Hollow Spindle?")
+  expect ann.press("\x1by").contains("50 of 50")
+
+  screen = ann.press("ny")
+  expect screen.contains("The Dowager's Compass") and screen.contains("not the Hollow Spindle")
+  expect screen.contains("Once scorched, and now safe in the Gazebo.")
+  expect screen.contains("It is not the work of a forger.")
+}
+
+const busy_keys: List<Text> = [
+  up,
+  down,
+  left,
+  right,
+  "\t",
+  "\x1b[6~",
+  " ",
+  "x",
+  "r",
+  "a",
+  "c",
+  "s\r",
+  "e",
+  "n",
+  "\r",
+  "\x1b",
+]
+
+test "no keys and no size of window bring up the partner's facts" (
+  role: Role,
+  choices: List<u8>,
+  size: (u8, u8)?,
+) {
+  var ann = Player.new(role), ben = Player.new(role.partner())
+  _ = ben.press("a")
+  _ = ann.press("e{ben.send()}\r")
+  if size is some((columns, rows)) { ann.session.resize((columns, rows)) }
+  for choice in choices.first_items(40) {
+    screen = ann.press(busy_keys[Int(choice) % busy_keys.size])
+    for facet in role.partner().facets {
+      for value in 0..10 { expect not screen.contains(facet.value_name(value)) }
+    }
+  }
+}
