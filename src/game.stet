@@ -62,7 +62,7 @@ pub fn Game.receive(edit self, typed: Str) -> Size {
 }
 
 // A partner's code is welcome at any time, since messages can cross.
-fn Game.record(edit self, exchange: Exchange) -> Size {
+pub fn Game.record(edit self, exchange: Exchange) -> Size {
   claim fails
     == old (@named is not none
       or (exchange.sender == @role and not @is_my_turn() and not @exchanges.has(exchange)))

@@ -1,6 +1,6 @@
 // half-a-catalog SEED SIDE
 //
-// Plays one side of a game on the terminal.
+// Plays one side of a game on the terminal, and saves it as it goes.
 import cli
 import io
 import screen_io { ScreenIo }
@@ -9,7 +9,9 @@ import extra/term_ui as ui
 import ./desk { Desk }
 import ./facts { Role }
 import ./game { Game }
+import ./saves { Progress, SaveFile }
 import ./seed { Seed }
+import ./styles
 import ./view
 
 // A puzzle for two distant partners, who each see half of a museum's catalog.
@@ -19,31 +21,78 @@ Options is cli.Cli { seed as "SEED", side as "SIDE" }
 
 // How long the program has to finish after a signal such as SIGTERM.
 const time_to_stop = 5s
+const time_between_retries = 2s
 
-// Takes over the terminal, runs the view until it ends, and then puts the terminal back.
-fn run_on_screen(edit state: Desk) -> ui.Ending {
-  (ending, received) = terminal.full_screen(time_to_stop, screen => with ScreenIo = screen.io() {
-    // With the mouse off, a code can be selected and copied as usual.
-    ui.run(
-      edit state,
-      ui.Options { uses_mouse: false },
-      (edit draft, edit provider) => with ui.View = edit provider { view.show(edit draft) },
-    )
-  })
+// With the mouse off, a code can be selected and copied as usual.
+fn screen_options() -> ui.Options { ui.Options { uses_mouse: false } }
 
-  // If a signal stopped the program, it exits by that signal once main has returned.
-  if received is some(signal) { Signals.exit_with_signal(signal) }
+data Failure { message: LogLine }
+
+// `attempted` is what was last given to the file, which holds it unless there's a `problem`.
+type Sitting { state: Desk, attempted: Progress, problem: LogLine? = none }
+
+fn Sitting.save(edit self, file: SaveFile) {
+  (@attempted, @problem) = (Progress.at(@state), none)
+  file.save(@attempted) catch e { @problem = "{e}" }
+}
+
+// This runs before each frame is painted, so a code is saved by the time that it can be copied.
+fn Sitting.autosave(edit self, file: SaveFile) {
+  is_retry_due = @problem is not none and ui.every("retry", time_between_retries)
+  if is_retry_due or Progress.at(@state) != @attempted { @save(file) }
+  if @problem is some(problem) { ui.text("Not saved: {problem}", style: styles.bad) }
+}
+
+fn play(fresh: Game) -> ui.Ending {
+  file = SaveFile.open(fresh) catch e {
+    if e is io.Error { reason: :busy, .. } {
+      fail Failure { message: "this side of this game is open in another window" }
+    }
+
+    fail Failure { message: "there's nowhere to save the game: {e}" }
+  }
+
+  saved = file.load(fresh) catch e {
+    match e {
+      io.Error(reason) => fail Failure { message: "can't read the saved game: {reason}" }
+      saves.Damaged(_) => fail Failure {
+        message: "the saved game is damaged. To start again, remove {file.path.display()}",
+      }
+    }
+  }
+
+  state = saved else Desk { game: fresh }
+  var sitting = Sitting { attempted: Progress.at(state), state }
+  ending = ui.run(
+    edit sitting,
+    screen_options(),
+    (edit draft, edit provider) => with ui.View = edit provider {
+      view.show(edit draft.state)
+      draft.autosave(file)
+    },
+  )
+
+  if sitting.problem is not none { as_cleanup(() => sitting.save(file)) }
+  if sitting.problem is some(problem) {
+    fail Failure { message: "your latest moves weren't saved: {problem}" }
+  }
+
   ending
 }
 
-fn main() -> u8 {
+pub fn main() -> u8 {
   options = cli.read<Options>("half-a-catalog") catch e { return cli.report(e) }
   chosen =
     Seed.parse(options.seed) else return cli.report(cli.invalid("half-a-catalog", "SEED is blank"))
-  var state = Desk { game: Game.new(chosen, options.side) }
-  ending = run_on_screen(edit state) catch e {
+  (ending, received) = terminal.full_screen(time_to_stop, screen => with ScreenIo = screen.io() {
+    play(Game.new(chosen, options.side))
+  }) catch e {
+    if e is Failure(failure) { return io.report(1, "half-a-catalog: {failure.message}") }
     return io.report(1, "half-a-catalog: can't use the terminal: {e}")
   }
+
+  // If a signal stopped the program, it exits by that signal once main has returned.
+  if received is some(signal) { Signals.exit_with_signal(signal) }
 
   match ending {
     :quit => 0
