@@ -1,4 +1,4 @@
-// half-a-catalog SEED SIDE
+// half-a-catalog [SEED [SIDE]]
 //
 // Plays one side of a game on the terminal, and saves it as it goes.
 import cli
@@ -9,13 +9,17 @@ import extra/term_ui as ui
 import ./desk { Desk }
 import ./facts { Role }
 import ./game { Game }
+import ./lobby { Choice, Lobby }
 import ./saves { Progress, SaveFile }
 import ./seed { Seed }
 import ./styles
 import ./view
 
 // A puzzle for two distant partners, who each see half of a museum's catalog.
-data Options { seed: Text, side: Role }
+data Options {
+  seed: Text?,  // any words, the same for both partners
+  side: Role?,  // conservator or archivist, one for each partner
+}
 
 Options is cli.Cli { seed as "SEED", side as "SIDE" }
 
@@ -43,7 +47,8 @@ fn Sitting.autosave(edit self, file: SaveFile) {
   if @problem is some(problem) { ui.text("Not saved: {problem}", style: styles.bad) }
 }
 
-fn play(fresh: Game) -> ui.Ending {
+fn play(choice: Choice) -> ui.Ending {
+  fresh = Game.new(choice.seed, choice.role)
   file = SaveFile.open(fresh) catch e {
     if e is io.Error { reason: :busy, .. } {
       fail Failure { message: "this side of this game is open in another window" }
@@ -80,12 +85,25 @@ fn play(fresh: Game) -> ui.Ending {
   ending
 }
 
+// The lobby is skipped if the command line has already answered it.
+fn choose_and_play(options: Options) -> ui.Ending {
+  var asking = Lobby { typed: options.seed else "" }
+  if Seed.parse(asking.typed) is some(chosen) and options.side is some(role) {
+    return play(Choice { seed: chosen, role })
+  }
+
+  ending = ui.run(
+    edit asking,
+    screen_options(),
+    (edit draft, edit provider) => with ui.View = edit provider { lobby.show(edit draft) },
+  )
+  if asking.choice is some(choice) { play(choice) } else { ending }
+}
+
 pub fn main() -> u8 {
   options = cli.read<Options>("half-a-catalog") catch e { return cli.report(e) }
-  chosen =
-    Seed.parse(options.seed) else return cli.report(cli.invalid("half-a-catalog", "SEED is blank"))
   (ending, received) = terminal.full_screen(time_to_stop, screen => with ScreenIo = screen.io() {
-    play(Game.new(chosen, options.side))
+    choose_and_play(options)
   }) catch e {
     if e is Failure(failure) { return io.report(1, "half-a-catalog: {failure.message}") }
     return io.report(1, "half-a-catalog: can't use the terminal: {e}")

@@ -97,3 +97,11 @@ test "a full disk is reported, and the save is tried again" with scenarios {
     press(start("moon archivist"), "", "★ 2")
   })
 }
+
+test "the lobby resumes a game by its seed" with scenarios {
+  on_machine(() => {
+    press(start("moon conservator"), " ", "★ 1")
+    main_host().power_loss()
+    press(start(""), "Moon{down}\r", "★ 1")
+  })
+}
