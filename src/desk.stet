@@ -26,6 +26,7 @@ pub data Desk {
   selected_row: Size = 0,
   selected_values: [Value; 2] = [0, 0],
   dialog: Dialog? = none,
+  is_reading_help: Bool = false,
 }
 
 pub fn Desk.passes_filter(self, id: ObjectId) -> Bool {

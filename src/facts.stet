@@ -13,6 +13,8 @@ pub fn Role.partner(self) -> Role {
 
 pub fn Role.sees(self, facet: Facet) -> Bool { @facets.has(facet) }
 
+pub fn Role.facet_names(self) -> Text { "{@facets[0].name} and {@facets[1].name}" }
+
 // Every fact is seen by exactly one partner.
 claim every role: Role {
   every facet: Facet { role.sees(facet) != role.partner().sees(facet) }

@@ -62,7 +62,7 @@ fn form(edit state: Lobby) {
 }
 
 fn side_option(role: Role, is_chosen: Bool) {
-  summary = "{role.title}, who sees {role.facets[0].name} and {role.facets[1].name}"
+  summary = "{role.title}, who sees {role.facet_names()}"
   if is_chosen { ui.label("● {summary}", style: styles.heading) } else { ui.label("○ {summary}") }
 }
 

@@ -66,7 +66,7 @@ fn play(choice: Choice) -> ui.Ending {
     }
   }
 
-  state = saved else Desk { game: fresh }
+  state = saved else Desk { game: fresh, is_reading_help: true }
   var sitting = Sitting { attempted: Progress.at(state), state }
   ending = ui.run(
     edit sitting,

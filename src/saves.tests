@@ -36,8 +36,8 @@ fn expect_failure(window: HostProcess, message: Str) {
 test "a game is as it was left, even after a power cut" with scenarios {
   on_machine(() => {
     (ann, ben) = (start("moon archivist"), start("moon conservator"))
-    press(ben, " s\r", "to your partner: ")
-    press(ann, "e{code_on(screen_of(ben))}\r s\r{right}x {left}", "★ 5")
+    press(ben, "\r s\r", "to your partner: ")
+    press(ann, "\re{code_on(screen_of(ben))}\r s\r{right}x {left}", "★ 5")
     before = screen_of(ann)
     expect before.contains("2 exchanges") and before.contains("✗ Attic")
 
@@ -48,20 +48,20 @@ test "a game is as it was left, even after a power cut" with scenarios {
 
     main_host().power_loss()
     press(start("moon archivist"), "", "Tell your partner to name")
-    press(start("sun archivist"), "", "0 exchanges")
+    press(start("sun archivist"), "\r", "0 exchanges")
   })
 }
 
 test "a second window on the same side of a game is refused" with scenarios {
   on_machine(() => {
-    press(start("moon archivist"), " ", "★ 1")
+    press(start("moon archivist"), "\r ", "★ 1")
     expect_failure(start("moon archivist"), "open in another window")
   })
 }
 
 test "a damaged file is reported and left alone" with scenarios {
   on_machine(() => {
-    press(start("moon archivist"), " s\r", "1 exchange")
+    press(start("moon archivist"), "\r s\r", "1 exchange")
     main_host().power_loss()
     saved = read_file(save_path) else panic("it wasn't saved")
     damaged = each(
@@ -83,7 +83,7 @@ fn set_free_bytes(count: Int) {
 test "a full disk is reported, and the save is tried again" with scenarios {
   on_machine(() => {
     ann = start("moon archivist")
-    press(ann, " ", "★ 1")
+    press(ann, "\r ", "★ 1")
     set_free_bytes(0)
     press(ann, "{down} ", "Not saved")
 
@@ -100,7 +100,7 @@ test "a full disk is reported, and the save is tried again" with scenarios {
 
 test "the lobby resumes a game by its seed" with scenarios {
   on_machine(() => {
-    press(start("moon conservator"), " ", "★ 1")
+    press(start("moon conservator"), "\r ", "★ 1")
     main_host().power_loss()
     press(start(""), "Moon{down}\r", "★ 1")
   })

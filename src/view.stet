@@ -5,6 +5,7 @@ import ./desk { CodeEntry, Desk }
 import ./dialogs
 import ./ending
 import ./game { Game }
+import ./help
 import ./hints
 import ./shortlist { Shortlist }
 import ./styles
@@ -12,6 +13,11 @@ import ./styles
 pub fn show(edit state: Desk) {
   title_bar(state.game)
   if state.game.verdict() is some(verdict) { return ending.show(state.game, verdict) }
+
+  if state.is_reading_help {
+    if help.show(state.game.role) { state.is_reading_help = false }
+    return
+  }
 
   catalog_view.show(edit state)
   clue_list(state.game)
@@ -37,6 +43,7 @@ fn handle_keys(edit state: Desk) {
   if ui.is_pressed(:char('n')) { state.ask_to_name() }
   if ui.is_pressed(:char('a')) { state.shortlist_passing() }
   if ui.is_pressed(:char('c')) { state.shortlist = Shortlist {} }
+  if ui.is_pressed(:char('?')) { state.is_reading_help = true }
   if ui.is_pressed(:char('q')) { ui.quit() }
 }
 
@@ -98,5 +105,11 @@ fn key_hints() {
     ])
   }
 
-  hints.show([("s", "send ★"), ("e", "enter a code"), ("n", "name the object"), ("q", "quit")])
+  hints.show([
+    ("s", "send ★"),
+    ("e", "enter a code"),
+    ("n", "name it"),
+    ("?", "help"),
+    ("q", "save and quit"),
+  ])
 }

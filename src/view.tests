@@ -103,6 +103,7 @@ const busy_keys: List<Text> = [
   "s\r",
   "e",
   "n",
+  "?",
   "\r",
   "\x1b",
 ]
@@ -122,4 +123,11 @@ test "no keys and no size of window bring up the partner's facts" (
       for value in 0..10 { expect not screen.contains(facet.value_name(value)) }
     }
   }
+}
+
+test "the help fits on the screen, and closes again" {
+  var ann = Player.new(each(Role.all))
+  screen = ann.press("?")
+  expect screen.contains("The aim") and screen.contains("begin.")
+  expect ann.press("\r ").contains("★ 1")
 }
