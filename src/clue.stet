@@ -35,7 +35,7 @@ table family_phrases(facet: Facet) -> [Str; 3] {
   :material => ["made of metal", "made of stone", "made of something once alive"]
   :maker    => ["the work of a clockmaker", "the work of a hermit", "the work of a forger"]
   :room     => ["kept upstairs", "kept underground", "kept in the garden"]
-  :history  => ["remembered for a crime", "known for a deal in its history", "known for a mishap in its history"]
+  :history  => ["remembered for a crime", "remembered for a deal", "remembered for a mishap"]
 }
 
 table sharing_phrase(facet: Facet) -> Str {

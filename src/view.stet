@@ -83,7 +83,11 @@ fn whose_turn(current: Game) -> Text {
     return "Tell each other your clues. Either of you may begin."
   }
 
-  if current.is_my_turn() { "It's your turn to send." } else { "Waiting for your partner's code." }
+  if current.is_my_turn() {
+    "It's your turn to send, or to name the object."
+  } else {
+    "Waiting for your partner's code."
+  }
 }
 
 fn key_hints() {
