@@ -1,21 +1,26 @@
-// Types into the built program, PROGRAM, on a terminal of its own, and checks what it draws.
-//
-// Keep this to starting, a key or two and quitting. Test whole screens with a ui.Session.
+// Plays both sides of a game in the built program, PROGRAM, each on a terminal of its own.
 import exec
 import net
 import settings
 import tasks
 import extra/tui
 
-// Plays the program's output on `screen`, which is a terminal emulator, until that shows `text`.
-fn wait_for(terminal: net.Conn, edit screen: tui.Pane, text: Str) {
-  while not screen.frame(0).text().contains(text) {
-    output = tasks.limit_waits(10s, () => terminal.next()) catch _ { none }
-    _ = screen.push(output else panic("it didn't show {text}, but {screen.frame(0).text()}"))
+const down = "\x1b[B"
+
+// Types the keys, and returns the screen once it shows `expected`.
+fn press(terminal: net.Conn, edit screen: tui.Pane, keys: Str, expected: Str) -> Text {
+  terminal.add(keys.bytes)
+  while not screen.frame(0).text().contains(expected) {
+    output = tasks.limit_waits(30s, () => terminal.next()) catch _ { none }
+    _ = screen.push(output else panic("it didn't show {expected}, but {screen.frame(0).text()}"))
   }
+
+  screen.frame(0).text()
 }
 
-fn main() {
+// Starts the program, takes each step of keys and expected text, and quits. Returns the last
+// screen.
+fn sit_down(steps: [(Text, Text)]) -> Text {
   program = settings.program("PROGRAM") else panic("PROGRAM isn't set")
   options = exec.Start {
     input: :terminal,
@@ -26,17 +31,39 @@ fn main() {
     input_permit: exec.any_input(),
   }
 
-  :started(child) = exec.start("{program} moon archivist", options) else panic("it didn't start")
+  :started(child) = exec.start(program, options) else panic("it didn't start")
   terminal = Exec.stream(child, :input) else panic("it has no terminal")
   var screen = tui.Pane.new(80, 24, 0)
-  wait_for(terminal, edit screen, "The aim")
-  terminal.add("\r".bytes)
-  wait_for(terminal, edit screen, "★ 0")
-  terminal.add(" ".bytes)
-  wait_for(terminal, edit screen, "★ 1")
+  var shown = press(terminal, edit screen, "", "Seed")
+  for (keys, expected) in steps { shown = press(terminal, edit screen, keys, expected) }
   terminal.add("q".bytes)
 
   // Read to the end, since it can't end while the terminal's buffer is full.
-  while tasks.limit_waits(10s, () => terminal.next()) is not none {}
+  while tasks.limit_waits(30s, () => terminal.next()) is not none {}
   if not exec.wait_for_end(child) is :exited(0) { panic("it didn't end cleanly") }
+  shown
+}
+
+fn pasted(text: Str) -> Text { "\x1b[200~{text}\x1b[201~" }
+
+fn main() {
+  first = sit_down([("paper moon{down}\r", "The aim"), ("\r{down.repeat(24)} s\r", "1 exchange")])
+  (_, some(rest)) = first.cut_text("to your partner: ") else panic("there's no code on {first}")
+  sent = rest[..17]
+
+  _ = sit_down([
+    ("Paper Moon{down}{down}\r", "The aim"),
+    ("\reZ{sent[1..]}\r", "A character is mistyped"),
+    ("\x15{pasted("A".repeat(100_000))}\r", "A code has 15"),
+    ("\x15{sent}\r", "1 exchange"),
+  ])
+  _ = sit_down([
+    ("paper moon{down}{down}\r", "Dowager's Compass"),
+    ("ny", "You found it: 1 exchange,"),
+  ])
+
+  _ = sit_down([
+    ("{pasted("long seed ".repeat(10_000))}{down}\r", "The aim"),
+    ("\ras\r", "1 exchange"),
+  ])
 }
