@@ -13,3 +13,18 @@
 5. A code with one mistyped character is refused, and a refused code costs no turn.
 6. We take turns, no code is counted twice, and we're never both left waiting.
 7. If I quit and come back tomorrow, my game is as I left it.
+
+## Other rules
+- A seed is any text that isn't blank. Case, extra spaces and how an accent is encoded don't matter.
+- Codes never have 0, 1, I or O. Dashes and spaces in one are ignored.
+- Either partner may begin. If both do, both codes count.
+- A partner's code can be entered at any time before the end. Your own side's is refused.
+- An empty shortlist can't be sent. Sending an earlier one again shows its code, and it's still your turn.
+- Sending empties the shortlist. The list and its code stay on a page of their own.
+- The filter hides objects only in the catalog. On a shortlist it strikes them through, and the tallies still count them.
+- "Nothing made of jade…" rules out the jade objects too. The answer is never in a group that a clue names.
+- Naming an object ends only your own side, and costs no exchange. Your partner names it too, to see the ending.
+- A finished game reopens at its ending. To replay a seed, remove its file.
+- The cursor isn't saved. A game resumes on the page of its latest code.
+- A game won't open if it's open in another window, if its file is damaged, or if there's nowhere to save it. The program says which, and exits with 1.
+- A save that fails is shown on the screen and retried. If it still fails when you quit, the program exits with 1.
