@@ -186,6 +186,4 @@ proof fn digits_around(typed: [u8], at: Int) {
     == digits_in(typed[..at]).sum()
       + (digit_of(typed[at]) else 0)
       + digits_in(typed[at + 1..]).sum()
-
-  prove typed == typed[..at] + [typed[at]] + typed[at + 1..]
 }
