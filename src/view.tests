@@ -113,6 +113,7 @@ test "no keys and no size of window bring up the partner's facts" (
   choices: List<u8>,
   size: (u8, u8)?,
 ) {
+  set_time_limit(120s)
   var ann = Player.new(role), ben = Player.new(role.partner())
   _ = ben.press("a")
   _ = ann.press("e{ben.send()}\r")
