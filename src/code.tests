@@ -1,3 +1,5 @@
+import ./museum { ObjectId }
+
 fn seed_of(words: Str) -> Seed { Seed.parse(words) else panic("no words") }
 
 fn sample_list() -> Shortlist { Shortlist.matching(id => id is 0 | 7 | 23 | 49) }
@@ -12,6 +14,26 @@ test "a code restores its shortlist" (game: Seed, sender: Role, list: Shortlist)
 
 test "a code's first ten characters are its objects, five to a character" {
   expect sample_code().starts_with("3622A-2222J-") and sample_code().size == 17
+}
+
+fn is_code_both_ways(words: Str, sender: Role, ids: [ObjectId], sent: Str) -> Bool {
+  encode(seed_of(words), sender, Shortlist.matching(id => ids.has(id))) == sent
+    and decode(seed_of(words), sender, sent).ids() == ids
+}
+
+// If this fails, the codes that are already in people's messages would be refused.
+test "a shortlist's code never changes" {
+  expect is_code_both_ways("paper moon", :conservator, [0, 7, 23, 49], "3622A-2222J-YAXU8")
+  expect is_code_both_ways("paper moon", :archivist, [0, 7, 23, 49], "3622A-2222J-9U7HG")
+  expect is_code_both_ways("paper moon", :archivist, [24], "2222J-22222-BWPRZ")
+  expect is_code_both_ways("moon", :conservator, [0], "32222-22222-8UJA9")
+  expect is_code_both_ways("moon", :archivist, List.filled_by(50, id => id), "ZZZZZ-ZZZZZ-9WEU3")
+  expect is_code_both_ways("Straße CAFÉ 月", :conservator, [1, 2, 3, 30, 31], "G2222-25222-U85HX")
+}
+
+test "each digit keeps its character" {
+  expect write_digits(List.filled_by(32, digit => Digit(digit)))
+    == "23456-789AB-CDEFG-HJKLM-NPQRS-TUVWX-YZ"
 }
 
 test "case, dashes and spaces make no difference" {
