@@ -1,3 +1,6 @@
+import codec
+import sha256
+
 fn puzzle_for(words: Str) -> Puzzle { Puzzle.from_seed(Seed.parse(words) else panic("no words")) }
 
 test "any seed gives a puzzle, and the same one each time" (words: Text) {
@@ -52,4 +55,55 @@ test "a seed's puzzle never changes" {
     "Nothing once ransomed has the same maker.",
   ]
   expect drawn.half(:archivist).par == 4
+}
+
+// A line for each object, with each fact and that fact's family.
+fn catalog_of(drawn: Puzzle) -> Text {
+  var lines = ""
+  for id, object in drawn.place.objects {
+    labels = Facet.all.map(facet => {
+      value = object.fact(facet)
+      "{facet.value_name(value)} ({facet.family_name(facts.family_of(value))})"
+    })
+
+    lines.add("{id + 1}. {object.name}: {labels.join(", ")}\n")
+  }
+
+  lines
+}
+
+const paper_moon_catalog: [u8] = embed "golden/paper-moon.txt"
+
+test "a seed's objects and their facts never change" {
+  expect catalog_of(puzzle_for("paper moon")).lines() == paper_moon_catalog.utf8_lossy().lines()
+}
+
+// One seed would miss a change that shows only in some, such as to a title's words or to which
+// drafts are accepted. Clues go in by their meaning, so that they can be reworded.
+fn digest_of(seeds: [Text]) -> Text {
+  var described = ""
+  for words in seeds {
+    drawn = puzzle_for(words)
+    described.add("{drawn.place.title}\n{catalog_of(drawn)}")
+    described.add("{drawn.answer} {drawn.half(:archivist).par}\n")
+    for held in drawn.conservator_clues + drawn.archivist_clues {
+      subject = match held.condition {
+        :in_family(family) => held.facet.family_name(family)
+        :shared_with(group) => group.facet.value_name(group.value)
+      }
+
+      described.add("{held.facet.name} {subject} {held.holds}\n")
+    }
+  }
+
+  codec.hex(sha256.sha256(described)[..8])
+}
+
+test "a hundred more seeds' puzzles never change" {
+  expect digest_of(List.filled_by(100, number => "seed {number}")) == "a81897dd8ff835d4"
+}
+
+test "the puzzles of seeds in other scripts never change" {
+  expect digest_of(["Straße", "ΟΔΟΣ", "CAFE\u{301}\u{a0}crème", "Луна", "紙の月", "🌙 42"])
+    == "9e2012bc91015d79"
 }
