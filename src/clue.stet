@@ -5,6 +5,8 @@ import ./museum { Museum, Object }
 // All the objects that have one value, such as everything made of amber.
 pub data Group { facet: Facet, value: Value }
 
+pub spec fn Group.has(self, object: Object) -> Bool { object.fact(@facet) == @value }
+
 pub type Condition =
   | in_family(Family)   // "It's kept upstairs."
   | shared_with(Group)  // "Something made of amber is kept in its room."
@@ -16,6 +18,17 @@ pub type Condition =
 pub data Clue { facet: Facet, condition: Condition, holds: Bool }
 
 pub fn Clue.fits(self, object: Object, place: Museum) -> Bool {
+  // The claims on Puzzle call this function, so these say what it has to mean.
+  claim if @condition is :in_family(family) {
+    result == (@holds == (family_of(object.fact(@facet)) == family))
+  }
+
+  claim if @condition is :shared_with(group) {
+    spec members = place.objects.filter(other => group.has(other))
+    spec sharing = members.count(member => member.fact(@facet) == object.fact(@facet))
+    result == if @holds { sharing > 0 } else { sharing == 0 }
+  }
+
   value = object.fact(@facet)
   @holds == match @condition {
     :in_family(family) => family_of(value) == family

@@ -20,6 +20,11 @@ claim every role: Role {
   every facet: Facet { role.sees(facet) != role.partner().sees(facet) }
 }
 
+// The Conservator sees material and maker, which leaves room and history to the Archivist.
+claim every facet: Facet {
+  Role.conservator.sees(facet) == (facet is :material | :maker)
+}
+
 pub const value_count = 10
 pub const family_count = 3
 

@@ -21,6 +21,13 @@ spec fn fits_every(clues: [Clue], object: Object, place: Museum) -> Bool {
   every held in clues { held.fits(object, place) }
 }
 
+// Each group that the clues name is one that `holder` can list, and leaves out the sought object.
+spec fn has_fair_groups(clues: [Clue], holder: Role, sought: Object) -> Bool {
+  every held in clues {
+    if held.condition is :shared_with(group) { holder.sees(group.facet) and not group.has(sought) }
+  }
+}
+
 pub type Puzzle {
   place: Museum,
   answer: ObjectId,
@@ -39,6 +46,10 @@ pub type Puzzle {
   // Each clue is about something that only the other partner sees.
   claim every held in @conservator_clues { held.facet is :room | :history }
   claim every held in @archivist_clues { held.facet is :material | :maker }
+  // A clue's holder can see the group that it names, and the answer is never in that group.
+  claim has_fair_groups(@conservator_clues, :conservator, @place.objects[@answer])
+  claim has_fair_groups(@archivist_clues, :archivist, @place.objects[@answer])
+  claim @conservator_clues.size == 4 and @archivist_clues.size == 4
 
 // Draws museums and clues until they make a good puzzle.
 pub fn Puzzle.from_seed(chosen: Seed) -> Puzzle {
@@ -65,6 +76,8 @@ fn Draft.draw(edit rng: Rng) -> Draft {
 }
 
 fn draw_hand(edit rng: Rng, holder: Role, sought: Object, place: Museum) -> List<Clue> {
+  claim result.size == 4 and has_fair_groups(result, holder, sought)
+
   var conditions: List<Condition> = [:in_family(rng.below(family_count))]
   for _ in 0..group_clues_per_hand {
     // The sought object is never in the group, so "something" always means something else.
