@@ -6,6 +6,8 @@ pub type Bits = u64 where it < 1 << object_count
 pub data Shortlist { bits: Bits = 0 }
 
 pub fn Shortlist.matching(is_member: fn(ObjectId) -> Bool) -> Shortlist {
+  claim every id: ObjectId { result.has(id) == is_member(id) }
+
   var found = Shortlist {}
   for id in 0..object_count {
     if is_member(id) { found.bits |= u64(1) << id }
@@ -16,9 +18,17 @@ pub fn Shortlist.matching(is_member: fn(ObjectId) -> Bool) -> Shortlist {
 
 pub fn Shortlist.has(self, id: ObjectId) -> Bool { ((@bits >> id) & 1) == 1 }
 
-pub fn Shortlist.is_empty(self) -> Bool { @bits == 0 }
+pub fn Shortlist.is_empty(self) -> Bool {
+  claim result == every id in 0..object_count { not @has(id) }
+
+  @bits == 0
+}
 
 pub fn Shortlist.ids(self) -> List<ObjectId> {
+  // Every object on the shortlist is listed once, and no other is.
+  claim every id: ObjectId { result.has(id) == @has(id) }
+  claim every at in 1..result.size { result[at - 1] < result[at] }
+
   var ids = List<ObjectId>()
   for id in 0..object_count {
     if @has(id) { ids.push(id) }
@@ -29,6 +39,14 @@ pub fn Shortlist.ids(self) -> List<ObjectId> {
 
 // Adds these objects, or removes them if they're all here already.
 pub fn Shortlist.toggle(edit self, objects: Shortlist) {
+  spec had_all = every id in 0..object_count {
+    if objects.has(id) { (old @has(id)) }
+  }
+
+  claim every id: ObjectId {
+    @has(id) == if objects.has(id) { not had_all } else { old @has(id) }
+  }
+
   if (@bits & objects.bits) == objects.bits {
     @bits &= ~objects.bits
   } else {
