@@ -115,6 +115,8 @@ fn read_digits(typed: Str) -> List<Digit> {
 }
 
 pub fn encode(game: Seed, sender: Role, list: Shortlist) -> Text {
+  claim is_well_formed(result.bytes)
+
   write_digits(pack(list, seal(game, sender, list)))
 }
 
@@ -135,6 +137,28 @@ pub fn restores_shortlist(game: Seed, sender: Role, list: Shortlist) -> Bool {
   claim succeeds and result
 
   decode(game, sender, encode(game, sender, list)) == list
+}
+
+spec fn bare(typed: [u8]) -> [u8] {
+  typed.filter(byte => not (byte is '-' | ' ')).map(byte => byte.upper_ascii())
+}
+
+// `typed` is `sent`, apart from case, dashes and spaces.
+pub spec fn is_copy_of(sent: [u8], typed: [u8]) -> Bool { bare(typed) == bare(sent) }
+
+// A copy of a code is as good as the code.
+pub proof fn copy_reads_alike(sent: [u8], typed: [u8]) {
+  claim if is_well_formed(sent) and is_copy_of(sent, typed) {
+    is_well_formed(typed) and digits_in(typed) == digits_in(sent)
+  }
+
+  bare_reads_alike(sent)
+  bare_reads_alike(typed)
+}
+
+proof fn bare_reads_alike(typed: [u8]) {
+  claim digits_in(bare(typed)) == digits_in(typed)
+  claim (every byte in bare(typed) { is_allowed(byte) }) == every byte in typed { is_allowed(byte) }
 }
 
 // `typed` is `sent` with another character at `at`. The same letter in the other case isn't a typo,

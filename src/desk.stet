@@ -1,5 +1,7 @@
 // A partner's work in progress: what they've crossed out, what they've shortlisted and where
 // they're looking.
+part desk_proofs
+
 import unicode
 import ./code { BadCode }
 import ./facts { Value, value_count }
@@ -44,6 +46,13 @@ pub fn Desk.shown(self) -> Shortlist {
     :shortlist => @shortlist
     :exchange(at) => @game.exchanges[at].list
   }
+}
+
+// The code to message to the partner, if this page is a shortlist that was sent.
+pub fn Desk.code_on_page(self) -> Text? {
+  :exchange(at) = @page else return none
+  exchange = @game.exchanges[at]
+  if exchange.sender == @game.role { @game.code_for(exchange) } else { none }
 }
 
 pub fn Desk.selected_object(self) -> ObjectId? { @shown().ids().get(@selected_row) }

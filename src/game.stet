@@ -35,7 +35,11 @@ pub fn Game.new(take chosen: Seed, role: Role) -> Game {
 }
 
 // Either partner may begin.
-pub fn Game.is_my_turn(self) -> Bool { @exchanges.last()?.sender != @role }
+pub fn Game.is_my_turn(self) -> Bool {
+  claim result == (@exchanges.size == 0 or @exchanges[@exchanges.size - 1].sender != @role)
+
+  @exchanges.last()?.sender != @role
+}
 
 pub fn Game.score(self) -> Text {
   "{@exchanges.size.with_noun("exchange", "exchanges")}, par {@half.par}"
@@ -45,9 +49,27 @@ pub fn Game.code_for(self, exchange: Exchange) -> Text {
   code.encode(@seed, exchange.sender, exchange.list)
 }
 
+// `after` is `before` with the exchange counted once, and nothing else changed.
+pub spec fn counts_once(before: Game, after: Game, exchange: Exchange) -> Bool {
+  (if before.exchanges.has(exchange) {
+    after.exchanges == before.exchanges
+  } else {
+    after.exchanges == before.exchanges + [exchange]
+  })
+    and after.seed == before.seed
+    and after.role == before.role
+    and after.named == before.named
+    and after.puzzle == before.puzzle
+    and after.half == before.half
+}
+
 // Returns the exchange's position. Sending a shortlist again is free.
 pub fn Game.send(edit self, list: Shortlist) -> Size {
+  spec sent = Exchange { sender: old @role, list }
+  claim succeeds == old (@named is none and (@is_my_turn() or @exchanges.has(sent)))
+  claim if succeeds { counts_once(old self, self, sent) }
   claim if succeeds { @exchanges[result] == Exchange { sender: @role, list } }
+  claim if fails { identical(self, old self) }
 
   @record(Exchange { sender: @role, list })
 }
@@ -56,6 +78,17 @@ pub fn Game.send(edit self, list: Shortlist) -> Size {
 pub fn Game.receive(edit self, typed: Str) -> Size {
   // A code that's refused costs nothing.
   claim if fails { identical(self, old self) }
+
+  // A partner's good code is accepted until the game ends, and no other code is.
+  claim succeeds == (old @named is none and code.decode(@seed, @role.partner(), typed) succeeds)
+  claim if succeeds {
+    spec received = Exchange {
+      sender: @role.partner(),
+      list: code.decode(@seed, @role.partner(), typed),
+    }
+
+    @exchanges[result] == received and counts_once(old self, self, received)
+  }
 
   sender = @role.partner()
   @record(Exchange { sender, list: code.decode(@seed, sender, typed) })

@@ -65,11 +65,8 @@ fn clue_list(current: Game) {
 fn status_line(state: Desk) {
   current = state.game
   ui.row(gap: 1, padding: (1, 0), () => {
-    if state.page is :exchange(at) and current.exchanges[at].sender == current.role {
-      ui.label(
-        "Message this to your partner: {current.code_for(current.exchanges[at])}",
-        style: styles.good,
-      )
+    if state.code_on_page() is some(sent) {
+      ui.label("Message this to your partner: {sent}", style: styles.good)
     } else {
       ui.label(whose_turn(current), style: styles.good)
     }

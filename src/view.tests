@@ -66,6 +66,14 @@ test "a code can be pasted, with or without its dialog" {
   expect ben.press(each(paste, "e{paste}\r")).contains("received: 50 objects")
 }
 
+test "a code is accepted with the whitespace that a messaging app puts around it" {
+  var ann = Player.new(:conservator), ben = Player.new(:archivist)
+  _ = ann.press("{down} ")
+  space = each(" ", "\t", "\r\n", "\u{a0}", "\u{2028}\u{3000}")
+  screen = ben.press("\x1b[200~{space}{ann.send().lower_ascii()}{space}\x1b[201~")
+  expect screen.contains("received: 1 object,") and screen.contains("Impatient Doorknob")
+}
+
 test "nothing is sent from an empty shortlist, after Esc or out of turn" {
   var ann = Player.new(:conservator)
   expect ann.press("s").contains("Your shortlist is empty")

@@ -1,0 +1,35 @@
+// What two partners can rely on, from one's desk to the other's. Nothing calls these functions.
+// Each acts out a story, and its claim says that the story ends well for all inputs.
+part of desk
+
+// The two desks are the two sides of one game, and neither has ended it.
+fn are_playing_together(one: Desk, other: Desk) -> Bool {
+  one.game.seed == other.game.seed
+    and one.game.role != other.game.role
+    and one.game.named is none
+    and other.game.named is none
+}
+
+// Sending on your turn gives a code. When your partner enters it, in any case or spacing and with
+// any whitespace around it, it's accepted, and opens exactly the shortlist that you had.
+pub fn delivers_shortlist(edit sender: Desk, edit receiver: Desk, typed: Str) -> ProofOnly<Bool>
+    fails nothing {
+  claim result
+
+  if not are_playing_together(sender, receiver) or not sender.game.is_my_turn() {
+    return proof_only(true)
+  }
+
+  list = sender.shortlist
+  sender.send()
+  sent = sender.code_on_page() else return proof_only(false)
+  trimmed = unicode.trim(typed)
+  proof code.copy_reads_alike(sent.bytes, trimmed.bytes)
+  receiver.enter_code(typed)
+  opened = receiver.shown()
+  proof_only(
+    if code.is_copy_of(sent.bytes, trimmed.bytes) {
+      receiver.dialog is none and receiver.page is :exchange(_) and opened == list
+    }
+  )
+}
