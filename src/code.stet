@@ -3,6 +3,8 @@
 // A code is 15 digits in base 32. Ten are the shortlist, with a bit for each object. Four are a
 // seal, which ties it to its seed and its sender. The last makes the digits add up to a multiple of
 // 32, so that one wrong character is caught for certain, and not just by the seal's good odds.
+part code_proofs
+
 import sha256
 import ./facts { Role }
 import ./seed { Seed }
@@ -115,7 +117,7 @@ fn read_digits(typed: Str) -> List<Digit> {
 }
 
 pub fn encode(game: Seed, sender: Role, list: Shortlist) -> Text {
-  claim is_well_formed(result.bytes)
+  claim is_well_formed(result.bytes) and has_firm_ends(result.bytes)
 
   write_digits(pack(list, seal(game, sender, list)))
 }
@@ -146,30 +148,29 @@ spec fn bare(typed: [u8]) -> [u8] {
 // `typed` is `sent`, apart from case, dashes and spaces.
 pub spec fn is_copy_of(sent: [u8], typed: [u8]) -> Bool { bare(typed) == bare(sent) }
 
-// A copy of a code is as good as the code.
-pub proof fn copy_reads_alike(sent: [u8], typed: [u8]) {
-  claim if is_well_formed(sent) and is_copy_of(sent, typed) {
-    is_well_formed(typed) and digits_in(typed) == digits_in(sent)
-  }
-
-  bare_reads_alike(sent)
-  bare_reads_alike(typed)
-}
-
-proof fn bare_reads_alike(typed: [u8]) {
-  claim digits_in(bare(typed)) == digits_in(typed)
-  claim (every byte in bare(typed) { is_allowed(byte) }) == every byte in typed { is_allowed(byte) }
-}
-
 // `typed` is `sent` with another character at `at`. The same letter in the other case isn't a typo,
 // and nor is a space for a dash.
-spec fn has_one_typo(sent: [u8], typed: [u8], at: Int) -> Bool {
+pub spec fn has_one_typo(sent: [u8], typed: [u8], at: Int) -> Bool {
   typed.size == sent.size
     and 0 <= at < sent.size
     and typed[..at] == sent[..at]
     and typed[at + 1..] == sent[at + 1..]
     and typed[at].upper_ascii() != sent[at].upper_ascii()
     and not (typed[at] is '-' | ' ' and sent[at] is '-' | ' ')
+}
+
+// `typed` is `sent` with a character from outside ASCII at `at`, which takes several bytes.
+pub spec fn has_foreign_typo(sent: [u8], typed: [u8], at: Int) -> Bool {
+  end = at + 1 + typed.size - sent.size
+  0 <= at < sent.size <= typed.size
+    and typed[..at] == sent[..at]
+    and typed[end..] == sent[at + 1..]
+    and every byte in typed[at..end] { byte >= 128 }
+}
+
+// It has no dash or space at either end.
+pub spec fn has_firm_ends(typed: [u8]) -> Bool {
+  typed.size > 0 and not (typed[0] is '-' | ' ') and not (typed[typed.size - 1] is '-' | ' ')
 }
 
 // A code with one mistyped character is always refused.
@@ -186,28 +187,4 @@ pub fn refuses_typo(
   proof typo_is_ill_formed(sent.bytes, typed.bytes, at)
   _ = decode(game, sender, typed) catch _ { return proof_only(true) }
   proof_only(not has_one_typo(sent.bytes, typed.bytes, at))
-}
-
-// A typo brings in a stray character, changes the number of digits, or moves their sum by less than
-// 32.
-proof fn typo_is_ill_formed(sent: [u8], typed: [u8], at: Int) {
-  claim if is_well_formed(sent) and has_one_typo(sent, typed, at) { not is_well_formed(typed) }
-
-  if has_one_typo(sent, typed, at) {
-    digits_around(sent, at)
-    digits_around(typed, at)
-  }
-}
-
-proof fn digits_around(typed: [u8], at: Int) {
-  require 0 <= at < typed.size
-
-  claim digits_in(typed).size
-    == digits_in(typed[..at]).size
-      + (if digit_of(typed[at]) is none { 0 } else { 1 })
-      + digits_in(typed[at + 1..]).size
-  claim digits_in(typed).sum()
-    == digits_in(typed[..at]).sum()
-      + (digit_of(typed[at]) else 0)
-      + digits_in(typed[at + 1..]).sum()
 }

@@ -33,3 +33,33 @@ pub fn delivers_shortlist(edit sender: Desk, edit receiver: Desk, typed: Str) ->
     }
   )
 }
+
+// Your partner means to type your code, in any case or spacing, and gets one character wrong. It's
+// refused, and all that changes on their desk is that the dialog opens, with what they typed.
+pub fn refuses_typo(
+  sender: Desk,
+  edit receiver: Desk,
+  meant: Str,
+  typed: Str,
+  at: Int,
+) -> ProofOnly<Bool> fails nothing {
+  claim result
+
+  sent = sender.code_on_page() else return proof_only(true)
+  spec is_typo = code.is_copy_of(sent.bytes, meant.bytes)
+    and code.has_firm_ends(meant.bytes)
+    and (code.has_one_typo(meant.bytes, typed.bytes, at)
+      or code.has_foreign_typo(meant.bytes, typed.bytes, at))
+  proof code.copy_reads_alike(sent.bytes, meant.bytes)
+  proof if is_typo { code.trimmed_typo_is_ill_formed(meant.bytes, typed, at) }
+
+  before = copy receiver
+  receiver.enter_code(typed)
+  proof_only(
+    if is_typo {
+      receiver.dialog is some(:enter_code(entry))
+        and entry.typed == typed
+        and identical(receiver, Desk { ..before, dialog: receiver.dialog })
+    }
+  )
+}

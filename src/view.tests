@@ -59,6 +59,18 @@ test "a mistyped code costs no turn, and stays there to be corrected" {
   expect ben.press("\x7f{sent[16..]}\r").contains("Code 1, received: 1 object,")
 }
 
+test "whitespace in place of any one character of a code isn't trimmed into a good one" {
+  var ann = Player.new(:conservator), ben = Player.new(:archivist)
+  _ = ann.press(" ")
+  sent = ann.send()
+  for at in 0..sent.size {
+    for slip in ["\t", "\u{a0}", "\u{3000}"] {
+      ben.state.enter_code("{sent[..at]}{slip}{sent[at + 1..]}")
+      expect ben.state.dialog is some(:enter_code(_)) and ben.state.game.exchanges.is_empty()
+    }
+  }
+}
+
 test "a code can be pasted, with or without its dialog" {
   var ann = Player.new(:conservator), ben = Player.new(:archivist)
   _ = ann.press("a")

@@ -1,0 +1,101 @@
+// Lemmas about copies of a code, typos in one, and trimming it.
+part of code
+
+import unicode
+
+// A copy of a code is as good as the code.
+pub proof fn copy_reads_alike(sent: [u8], typed: [u8]) {
+  claim if is_well_formed(sent) and is_copy_of(sent, typed) {
+    is_well_formed(typed) and digits_in(typed) == digits_in(sent)
+  }
+
+  bare_reads_alike(sent)
+  bare_reads_alike(typed)
+}
+
+proof fn bare_reads_alike(typed: [u8]) {
+  claim digits_in(bare(typed)) == digits_in(typed)
+  claim (every byte in bare(typed) { is_allowed(byte) }) == every byte in typed { is_allowed(byte) }
+}
+
+// A typo brings in a stray character, changes the number of digits, or moves their sum by less than
+// 32.
+proof fn typo_is_ill_formed(sent: [u8], typed: [u8], at: Int) {
+  claim if is_well_formed(sent) and has_one_typo(sent, typed, at) { not is_well_formed(typed) }
+
+  if has_one_typo(sent, typed, at) {
+    digits_around(sent, at)
+    digits_around(typed, at)
+  }
+}
+
+proof fn digits_around(typed: [u8], at: Int) {
+  require 0 <= at < typed.size
+
+  claim digits_in(typed).size
+    == digits_in(typed[..at]).size
+      + (if digit_of(typed[at]) is none { 0 } else { 1 })
+      + digits_in(typed[at + 1..]).size
+  claim digits_in(typed).sum()
+    == digits_in(typed[..at]).sum()
+      + (digit_of(typed[at]) else 0)
+      + digits_in(typed[at + 1..]).sum()
+}
+
+// Trimming can't mend a typo. One in the middle is left as it is, and one at an end has cost the
+// code a digit.
+pub proof fn trimmed_typo_is_ill_formed(sent: [u8], typed: Str, at: Int) {
+  require is_well_formed(sent), has_firm_ends(sent)
+  require has_one_typo(sent, typed.bytes, at) or has_foreign_typo(sent, typed.bytes, at)
+
+  claim not is_well_formed(unicode.trim(typed).bytes)
+
+  end = at + 1 + typed.size - sent.size
+  prove is_allowed(sent[0]) and is_allowed(sent[sent.size - 1])
+  if is_ink(typed.bytes[0]) and is_ink(typed.bytes[typed.size - 1]) {
+    trimming_stops_at_ink(typed)
+    typo_is_ill_formed(sent, typed.bytes, at)
+    prove if has_foreign_typo(sent, typed.bytes, at) { not is_allowed(typed.bytes[at]) }
+  } else {
+    prove at == 0 or at == sent.size - 1
+    prove digit_of(sent[at]) is not none
+    trimming_adds_no_digits(typed)
+    digits_around(sent, at)
+    no_digits_in(typed.bytes, at, end)
+  }
+}
+
+spec fn is_ink(byte: u8) -> Bool { ' ' < byte < 128 }
+
+proof fn trimming_stops_at_ink(typed: Str) {
+  require typed.size > 0, is_ink(typed.bytes[0]), is_ink(typed.bytes[typed.size - 1])
+
+  claim unicode.trim(typed) == typed
+}
+
+proof fn trimming_adds_no_digits(typed: Str) {
+  claim digits_in(unicode.trim(typed).bytes).size <= digits_in(typed.bytes).size
+
+  kept = unicode.trim(typed).bytes
+  prove any start in 0..=typed.size { appears_at(typed.bytes, kept, start) }
+  prove every start in 0..=typed.size {
+    if appears_at(typed.bytes, kept, start) { digits_in(kept).size <= digits_in(typed.bytes).size }
+  } by {
+    part_has_no_more_digits(typed.bytes, kept, start)
+  }
+}
+
+proof fn part_has_no_more_digits(whole: [u8], part: [u8], start: Int) {
+  require appears_at(whole, part, start)
+
+  claim digits_in(part).size <= digits_in(whole).size
+
+  prove whole == whole[..start] + part + whole[start + part.size..]
+}
+
+proof fn no_digits_in(typed: [u8], start: Int, end: Int) {
+  require 0 <= start <= end <= typed.size
+  require every byte in typed[start..end] { not is_ink(byte) }
+
+  claim digits_in(typed).size == digits_in(typed[..start]).size + digits_in(typed[end..]).size
+}
