@@ -61,12 +61,15 @@ fn fingerprint(game: Seed, sender: Role, list: Shortlist) -> u64 {
 
 // The lowest bit is the sender, so the two sides never have a code in common.
 fn seal(game: Seed, sender: Role, list: Shortlist) -> u64 {
+  claim result % 2 == Int(sender)
+
   (fingerprint(game, sender, list) <<% 1) | u64(Int(sender))
 }
 
 fn pack(list: Shortlist, sealed: u64) -> Digits {
   claim unpack(result) == list
   claim result.sum() % 32 == 0
+  claim result[10] % 2 == sealed % 2
 
   var digits: Digits = [0; digit_count]
   for place in 0..10 { digits[place] = digit_at(list.bits, place) }
@@ -139,6 +142,14 @@ pub fn restores_shortlist(game: Seed, sender: Role, list: Shortlist) -> Bool {
   claim succeeds and result
 
   decode(game, sender, encode(game, sender, list)) == list
+}
+
+// A code is never taken for one from the other side, whatever the seal's odds.
+pub fn refuses_own_code(game: Seed, sender: Role, list: Shortlist) -> Bool {
+  claim result
+
+  _ = decode(game, sender.partner(), encode(game, sender, list)) catch _ { return true }
+  false
 }
 
 spec fn bare(typed: [u8]) -> [u8] {

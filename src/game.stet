@@ -1,5 +1,7 @@
 // One partner's side of a game: whose turn it is, the codes that have passed, and how it ends. The
 // puzzle is private to this module, so the screen can't show more than this partner's half.
+part game_proofs
+
 import ./code
 import ./facts { Role }
 import ./museum { ObjectId }

@@ -1,0 +1,60 @@
+// Both sides of one game, for the rules that neither side can see by itself. Nothing calls this
+// code. Its methods are all that partners can do, so the type's claims hold after any play at all,
+// however the codes cross, are delayed or are repeated.
+part of game
+
+// `reader` has entered every code that `writer` has sent.
+spec fn has_caught_up(reader: Game, writer: Game) -> Bool {
+  every exchange in writer.exchanges {
+    if exchange.sender == writer.role { reader.exchanges.has(exchange) }
+  }
+}
+
+// Every code that `reader` has entered is one that `writer` sent.
+spec fn has_only_real_codes(reader: Game, writer: Game) -> Bool {
+  every exchange in reader.exchanges {
+    if exchange.sender == writer.role { writer.exchanges.has(exchange) }
+  }
+}
+
+pub type Partners { mine: Game, theirs: Game }
+  claim @mine.seed == @theirs.seed and @mine.role != @theirs.role
+  claim has_only_real_codes(@mine, @theirs) and has_only_real_codes(@theirs, @mine)
+  // We're never both left waiting: unless a code is still on its way, it's someone's turn.
+  claim if has_caught_up(@mine, @theirs) and has_caught_up(@theirs, @mine) {
+    @mine.is_my_turn() or @theirs.is_my_turn()
+  }
+
+pub fn Partners.new(chosen: Seed) -> Partners {
+  Partners { mine: Game.new(chosen, :conservator), theirs: Game.new(chosen, :archivist) }
+}
+
+pub fn Partners.change_places(edit self) { swap(edit @mine, edit @theirs) }
+
+pub fn Partners.send(edit self, list: Shortlist) {
+  _ = @mine.send(list) catch _ { return }
+}
+
+// Enters any code that either side has had so far.
+pub fn Partners.enter(edit self, exchange: Exchange) {
+  if not @theirs.exchanges.has(exchange) { return }
+  prove code.refuses_own_code(@theirs.seed, exchange.sender, exchange.list)
+  prove code.restores_shortlist(@theirs.seed, exchange.sender, exchange.list)
+  _ = @mine.receive(@theirs.code_for(exchange)) catch _ { return }
+}
+
+pub fn Partners.name_object(edit self, id: ObjectId) { @mine.name_object(id) }
+
+// Once every code has arrived, both sides have counted the same number of exchanges.
+pub proof fn scores_agree(partners: Partners) {
+  require has_caught_up(partners.mine, partners.theirs)
+  require has_caught_up(partners.theirs, partners.mine)
+
+  claim partners.mine.exchanges.size == partners.theirs.exchanges.size
+
+  (mine, theirs) = (partners.mine.exchanges, partners.theirs.exchanges)
+  prove every exchange in mine { theirs.has(exchange) }
+  prove every exchange in theirs { mine.has(exchange) }
+  pigeonhole(mine, exchange => exchange, theirs)
+  pigeonhole(theirs, exchange => exchange, mine)
+}
