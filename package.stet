@@ -4,3 +4,10 @@ stet 55 sha384:26ddffcae810c9e652173bd82c143449b901fbec22662ef3d37be99e9c436ea6b
 limits src/main.stet
   may run nothing
   may edit $HOME/.local/state/half-a-catalog, $LOCALAPPDATA/half-a-catalog, $XDG_STATE_HOME/half-a-catalog
+  // Any module could work out the partner's half from the seed, or see the answer by naming an
+  // object in a copy of the game.
+  only src/game may use src/puzzle.Puzzle.from_seed
+  only src/main may use src/game.Game.new
+  only src/dialogs, src/saves may use src/game.Game.name_object
+  // Other code has to go through a code to count an exchange.
+  only src/saves may use src/game.Game.record

@@ -24,6 +24,8 @@ pub type Game {
   pub readonly named: ObjectId? = none,
   puzzle: Puzzle,
 }
+  // The screen is drawn from this side's half of the puzzle, and never the partner's.
+  claim @half == @puzzle.half(@role)
   // No code is counted twice.
   claim every exchange in @exchanges { @exchanges.count(other => other == exchange) == 1 }
   // You never send twice in a row.
@@ -32,6 +34,11 @@ pub type Game {
   }
 
 pub fn Game.new(take chosen: Seed, role: Role) -> Game {
+  // The puzzle depends on the seed alone, so both sides have the same one.
+  claim result.puzzle == Puzzle.from_seed(chosen)
+  claim result.seed == chosen and result.role == role
+  claim result.exchanges.is_empty() and result.named is none
+
   drawn = Puzzle.from_seed(chosen)
   Game { seed: chosen, role, half: drawn.half(role), puzzle: drawn }
 }
@@ -98,6 +105,7 @@ pub fn Game.receive(edit self, typed: Str) -> Size {
 
 // A partner's code is welcome at any time, since messages can cross.
 pub fn Game.record(edit self, exchange: Exchange) -> Size {
+  claim if succeeds { counts_once(old self, self, exchange) }
   claim fails
     == old (@named is not none
       or (exchange.sender == @role and not @is_my_turn() and not @exchanges.has(exchange)))
@@ -120,6 +128,7 @@ pub fn Game.record(edit self, exchange: Exchange) -> Size {
 // Ends the game. There's no second guess.
 pub fn Game.name_object(edit self, id: ObjectId) {
   claim @named == ((old @named) else id)
+  claim identical(self, Game { ..old self, named: @named })
 
   if @named is none { @named = id }
 }
@@ -127,6 +136,7 @@ pub fn Game.name_object(edit self, id: ObjectId) {
 pub fn Game.verdict(self) -> Verdict? {
   // The answer stays hidden until an object is named.
   claim (result is none) == (@named is none)
+  claim if @named is some(id) { result == @puzzle.judge(id) }
 
   @puzzle.judge(try @named)
 }

@@ -168,7 +168,7 @@ pub fn Puzzle.half(self, role: Role) -> Half {
     not role.sees(held.facet) and role.partner().sees(held.facet)
   }
 
-  claim result.cards.size == object_count
+  claim result.title == @place.title and result.cards.size == object_count
   claim every id, object in @place.objects {
     result.cards[id].name == object.name
       and result.cards[id].facts == match role {
@@ -201,6 +201,8 @@ pub fn Puzzle.judge(self, id: ObjectId) -> Verdict {
   claim result.is_right()
     == (fits_every(@conservator_clues, @place.objects[id], @place)
       and fits_every(@archivist_clues, @place.objects[id], @place))
+  claim result.named == Exhibit { id, object: @place.objects[id] }
+  claim result.answer == Exhibit { id: @answer, object: @place.objects[@answer] }
 
   object = @place.objects[id]
   Verdict {
