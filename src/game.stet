@@ -33,6 +33,14 @@ pub type Game {
     @exchanges[at - 1].sender != @role or @exchanges[at].sender != @role
   }
 
+// The exchanges that a game on this side can have had.
+pub spec fn is_fair_history(exchanges: [Exchange], role: Role) -> Bool {
+  (every exchange in exchanges { exchanges.count(other => other == exchange) == 1 })
+    and every at in 1..exchanges.size {
+      exchanges[at - 1].sender != role or exchanges[at].sender != role
+    }
+}
+
 pub fn Game.new(take chosen: Seed, role: Role) -> Game {
   // The puzzle depends on the seed alone, so both sides have the same one.
   claim result.puzzle == Puzzle.from_seed(chosen)

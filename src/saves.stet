@@ -31,10 +31,27 @@ pub fn Progress.at(state: Desk) -> Progress {
   }
 }
 
+// `fresh` has no moves yet, and these could have been made in it.
+spec fn Progress.is_playable_in(self, fresh: Game) -> Bool {
+  fresh.exchanges.is_empty()
+    and fresh.named is none
+    and @seed == fresh.seed.words
+    and game.is_fair_history(@exchanges, fresh.role)
+}
+
 // Plays the moves again in a new game, so that a file can't get around the rules.
 fn Progress.resume(self, take fresh: Game) -> Desk {
+  spec is_playable = @is_playable_in(old fresh)
+  claim if is_playable { succeeds and Progress.at(result) == self }
+  claim if succeeds {
+    result.game.seed == old fresh.seed and result.game.role == old fresh.role
+  }
+
   if @seed != fresh.seed.words { fail Damaged {} }
-  for exchange in @exchanges {
+  for at, exchange in @exchanges {
+    invariant fresh.seed == old fresh.seed and fresh.role == old fresh.role
+    invariant if is_playable { fresh.named is none and fresh.exchanges == @exchanges[..at] }
+
     _ = fresh.record(exchange) catch _ { fail Damaged {} }
   }
 
@@ -43,6 +60,45 @@ fn Progress.resume(self, take fresh: Game) -> Desk {
   var state = Desk { game: fresh, shortlist: @shortlist, crossed_out: @crossed_out }
   if Size.of(state.game.exchanges.size - 1) is some(latest) { state.open_page(:exchange(latest)) }
   state
+}
+
+fn Progress.file_contents(self) -> Text {
+  claim json.spells(result, self)
+
+  json.encode(self)
+}
+
+fn read_game(contents: [u8], fresh: Game) -> Desk {
+  claim every saved: Progress {
+    if json.spells(contents, saved) and saved.is_playable_in(fresh) {
+      succeeds and Progress.at(result) == saved
+    }
+  }
+
+  claim if succeeds {
+    result.game.seed == fresh.seed and result.game.role == fresh.role
+  }
+
+  progress = json.decode_saved<Progress>(contents) catch _ { fail Damaged {} }
+  progress.resume(fresh)
+}
+
+// Whatever is saved is accepted again, and gives the same codes, answer, shortlist and filters.
+pub fn resumes_as_left(left: Desk, fresh: Game) -> Bool {
+  claim succeeds and result
+
+  is_same_side = fresh.seed == left.game.seed and fresh.role == left.game.role
+  if not is_same_side or not fresh.exchanges.is_empty() or fresh.named is not none { return true }
+
+  progress = Progress.at(left)
+  prove progress.is_playable_in(fresh)
+  resumed = read_game(progress.file_contents(), fresh)
+  resumed.game.seed == left.game.seed
+    and resumed.game.role == left.game.role
+    and resumed.game.exchanges == left.game.exchanges
+    and resumed.game.named == left.game.named
+    and resumed.shortlist == left.shortlist
+    and resumed.crossed_out == left.crossed_out
 }
 
 // The lock keeps a second window from overwriting this one's moves.
@@ -63,8 +119,7 @@ pub fn SaveFile.open(current: Game) -> SaveFile {
 // Returns none if nothing has been saved yet.
 pub fn SaveFile.load(self, fresh: Game) -> Desk? {
   contents = io.read(@path) catch io.Error { reason: :missing, .. } { return none }
-  progress = json.decode_saved<Progress>(contents) catch _ { fail Damaged {} }
-  progress.resume(fresh)
+  read_game(contents, fresh)
 }
 
-pub fn SaveFile.save(self, progress: Progress) { io.save(@path, json.encode(progress)) }
+pub fn SaveFile.save(self, progress: Progress) { io.save(@path, progress.file_contents()) }
