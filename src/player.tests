@@ -13,16 +13,21 @@ pub const left = "\x1b[D"
 
 pub data Player { state: Desk, session: ui.Session }
 
-pub fn Player.new(role: Role, words: Str = "paper moon") -> Player {
+pub fn Player.new(role: Role, words: Str = "paper moon", rows: Size = 24) -> Player {
   chosen = Seed.parse(words) else panic("no words")
-  var seated = Player {
-    state: Desk { game: Game.new(chosen, role) },
-    session: ui.Session.new((80, 24)),
-  }
+  Player.at(Desk { game: Game.new(chosen, role) }, rows)
+}
 
+pub fn Player.at(take state: Desk, rows: Size) -> Player {
+  var seated = Player { state, session: ui.Session.new((80, rows)) }
   _ = seated.press("")
   seated
 }
+
+// Enough rows to show all 50 objects at once.
+pub const tall = 64
+
+pub fn pasted(text: Str) -> Text { "\x1b[200~{text}\x1b[201~" }
 
 // Returns the text on the screen after these keys.
 pub fn Player.press(edit self, keys: Str) -> Text {

@@ -5,7 +5,9 @@ import server/scenarios {
   HostProcess, becomes_true, main_host, read_file, start_command, write_file,
 }
 import ./main as program
-import ./player { code_on, down, left, right }
+import ./code
+import ./facts { Role }
+import ./player { Player, code_on, down, left, pasted, right, tall }
 
 const save_path = "/home/ann/.local/state/half-a-catalog/9e78b43ea00edcac-archivist.json"
 
@@ -15,8 +17,8 @@ fn on_machine(scene: fn()) {
 
 fn start(arguments: Str) -> HostProcess { start_command(arguments, has_terminal: true) }
 
-fn screen_of(window: HostProcess) -> Text {
-  var pane = tui.Pane.new(80, 24, 0)
+fn screen_of(window: HostProcess, rows: Size = 24) -> Text {
+  var pane = tui.Pane.new(80, rows, 0)
   _ = pane.push(window.terminal_output().bytes)
   pane.frame(0).text()
 }
@@ -103,5 +105,101 @@ test "the lobby resumes a game by its seed" with scenarios {
     press(start("moon conservator"), "\r ", "★ 1")
     main_host().power_loss()
     press(start(""), "Moon{down}\r", "★ 1")
+  })
+}
+
+type Way = quit | ctrl_c | hang_up | terminate | kill | power_cut
+
+type Move =
+  | cross_out(Bool, u8)
+  | shortlist(u8)
+  | shortlist_what_is_left
+  | clear
+  | send
+  | receive(Shortlist)
+
+type Visit { moves: List<Move>, way_out: Way } where moves.size <= 6
+type Visits = List<Visit> where it.size <= 3
+
+// Each move starts and ends among the objects, with no dialog open.
+fn keys_for(move: Move, current: Game) -> Text {
+  match move {
+    :cross_out(is_first, steps) => {
+      (there, back) = if is_first { (right, left) } else { (left, right) }
+      "{there}{down.repeat(steps % 10)}x{back}"
+    }
+    :shortlist(steps) => "{down.repeat(steps % 5)} "
+    :shortlist_what_is_left => "a"
+    :clear => "c"
+    :send => "s\r"
+    :receive(list) => pasted(code.encode(current.seed, current.role.partner(), list))
+  }
+}
+
+fn leave(window: HostProcess, way: Way) {
+  match way {
+    :quit => window.type_text("q")
+    :ctrl_c => window.type_text("\x03")
+    :hang_up => window.signal(:hup)
+    :terminate => window.signal(:term)
+    :kill => window.signal(:kill)
+    :power_cut => main_host().power_loss()
+  }
+
+  _ = tasks.sleep(10s)
+}
+
+// Types the keys in the real program and for a twin who has no file, and compares their screens.
+fn press_both(window: HostProcess, edit twin: Player, keys: Str) {
+  window.type_text(keys)
+  _ = tasks.sleep(1s)
+  expect screen_of(window, tall) == twin.press(keys)
+}
+
+// The seed has characters that a file's name or JSON can't hold as they are.
+const odd_seed = `../"Café" \ 月`
+
+fn sit_down(role: Role) -> HostProcess {
+  window = start("")
+  window.resize(80, tall)
+  _ = tasks.sleep(1s)
+  window.type_text("{pasted(odd_seed)}{down.repeat(Int(role) + 1)}\r")
+  _ = tasks.sleep(1s)
+  window
+}
+
+// Only the cursor is forgotten, and the game opens at its latest code.
+fn come_back(twin: Player) -> Player {
+  Desk { game: current, shortlist, crossed_out, .. } = twin.state
+  var state = Desk { game: current, shortlist, crossed_out }
+  if Size.of(current.exchanges.size - 1) is some(latest) { state.page = :exchange(latest) }
+  Player.at(state, tall)
+}
+
+test "any game is as it was left, on every page, however the program was stopped" (
+  role: Role,
+  visits: Visits,
+  last_way_out: Way,
+) with scenarios {
+  set_time_limit(120s)
+  on_machine(() => {
+    var window = sit_down(role), twin = Player.new(role, odd_seed, tall)
+    window.type_text("\r")
+    press_both(window, edit twin, " ")
+    for visit in visits {
+      for move in visit.moves {
+        press_both(window, edit twin, keys_for(move, twin.state.game))
+      }
+
+      leave(window, visit.way_out)
+
+      (window, twin) = (sit_down(role), come_back(twin))
+      for _ in twin.state.pages() { press_both(window, edit twin, "\t") }
+    }
+
+    press_both(window, edit twin, "ny")
+    if twin.state.game.named is none { return }  // The page had no object to name.
+    leave(window, last_way_out)
+    press_both(sit_down(role), edit twin, "")
   })
 }
