@@ -11,8 +11,10 @@ import ./player { Player, code_on, down, left, pasted, right, tall }
 
 const save_path = "/home/ann/.local/state/half-a-catalog/9e78b43ea00edcac-archivist.json"
 
-fn on_machine(scene: fn()) {
-  scenarios.run(program.main, autostart: false, settings: ["HOME=/home/ann"], scene)
+fn on_machine(scene: fn()) { on_machine_with(["HOME=/home/ann"], scene) }
+
+fn on_machine_with(variables: [Str], scene: fn()) {
+  scenarios.run(program.main, autostart: false, settings: variables, scene)
 }
 
 fn start(arguments: Str) -> HostProcess { start_command(arguments, has_terminal: true) }
@@ -105,6 +107,74 @@ test "the lobby resumes a game by its seed" with scenarios {
     press(start("moon conservator"), "\r ", "★ 1")
     main_host().power_loss()
     press(start(""), "Moon{down}\r", "★ 1")
+  })
+}
+
+const earlier_save: [u8] = embed "golden/moon-archivist.json"
+
+// If this fails, the games that people have saved would be lost or misread.
+test "a file that an earlier build saved still opens" with scenarios {
+  on_machine(() => {
+    write_file(save_path, earlier_save)
+    ann = start("moon archivist")
+    press(ann, "", "Message this to your partner: ZZZZZ-ZZZZZ-9WEU3")
+    for shown in ["★ 2  1← [2→]", "2 exchanges", "✗ Belfry", "✗ sunk", "9 ruled out"] {
+      expect screen_of(ann).contains(shown)
+    }
+  })
+}
+
+test "XDG_STATE_HOME chooses the folder, unless it's empty" with scenarios {
+  (variable, folder) = each(("/state", "/state"), ("", "/home/ann/.local/state"))
+  on_machine_with(["HOME=/home/ann", "XDG_STATE_HOME={variable}"], () => {
+    press(start("moon archivist"), "\r ", "★ 1")
+    expect read_file("{folder}/half-a-catalog/9e78b43ea00edcac-archivist.json") is not none
+  })
+}
+
+test "a game won't open with nowhere to save it" with scenarios {
+  on_machine_with(each(["HOME="], ["HOME=/a-file"]), () => {
+    write_file("/a-file", "")
+    expect_failure(start("moon archivist"), "there's nowhere to save the game")
+  })
+}
+
+test "a file that can't be read isn't taken for a new game" with scenarios {
+  on_machine(() => {
+    write_file("{save_path}/inside", "")
+    expect_failure(start("moon archivist"), "can't read the saved game")
+  })
+}
+
+test "of three windows that open at once on one side, just one gets the game" with scenarios {
+  on_machine(() => simulate(only: [], () => {
+    windows = List.filled_by(3, _ => start("moon archivist"))
+    _ = tasks.sleep(5s)
+    expect windows.count(window => screen_of(window).contains("The aim")) == 1
+    expect windows.count(window => window.exit_code() == 1) == 2
+  }))
+}
+
+test "whatever fails during a send, no move is lost, and nor is a code that was shown"
+    with scenarios {
+  on_machine(() => {
+    ann = start("moon archivist")
+    press(ann, "\r{right}x{left}{down} s", "Make a code")
+    simulate(() => {
+      ann.type_text("\r")
+      _ = tasks.sleep(1s)
+    })
+
+    shown = screen_of(ann)
+    main_host().power_loss()
+    again = start("moon archivist")
+    press(again, "", "✗ Attic")
+    resumed = screen_of(again)
+    is_sent = resumed.contains("★ 0") and resumed.contains("1 exchange,")
+    expect is_sent or (resumed.contains("★ 1") and resumed.contains("0 exchanges"))
+    if shown.contains("to your partner: ") and not shown.contains("Not saved") {
+      expect is_sent and code_on(resumed) == code_on(shown)
+    }
   })
 }
 
