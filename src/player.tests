@@ -1,5 +1,6 @@
 // A partner at a terminal of their own, for the tests of the screen.
 import extra/term_ui as ui
+import extra/tui
 import ./desk { Desk }
 import ./facts { Role }
 import ./game { Game }
@@ -30,10 +31,12 @@ pub const tall = 64
 pub fn pasted(text: Str) -> Text { "\x1b[200~{text}\x1b[201~" }
 
 // Returns the text on the screen after these keys.
-pub fn Player.press(edit self, keys: Str) -> Text {
+pub fn Player.press(edit self, keys: Str) -> Text { @frame_after(keys).text() }
+
+pub fn Player.frame_after(edit self, keys: Str) -> tui.Frame {
   @session.send_keys(keys, uses_alt: false)
   edit state = @state
-  @session.render((edit provider) => with ui.View = edit provider { view.show(edit state) }).text()
+  @session.render((edit provider) => with ui.View = edit provider { view.show(edit state) })
 }
 
 pub fn code_on(screen: Str) -> Text {

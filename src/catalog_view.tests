@@ -1,0 +1,176 @@
+// Compares the whole catalog screen, after drawn keys, with a plain model of the rules in README.md
+// and NOTES.md. The model shares only the dealt cards and the codes with the program.
+import ./code
+import ./facts { Role }
+import ./player { Player, down, left, pasted, right, tall, up }
+import ./puzzle { Card }
+import ./shortlist { Shortlist }
+
+data Model {
+  cards: List<Card>,
+  crossed_out: Set<(Int, Int)> = Set(),  // (column, value)
+  starred: Set<Int> = Set(),
+  codes: List<(Bool, List<Int>)> = [],  // (was it sent?, its objects)
+  page: Int = 0,                        // the catalog, the shortlist, and then each code
+  value_cursors: [Int; 2] = [0, 0],
+}
+
+fn all_ids() -> List<Int> { List.filled_by(50, id => id) }
+
+fn Model.is_ruled_out(self, id: Int) -> Bool {
+  [0, 1].any(column => @crossed_out.has((column, @cards[id].facts[column])))
+}
+
+fn Model.on_page(self) -> List<Int> {
+  match @page {
+    0 => all_ids().filter(id => not @is_ruled_out(id))
+    1 => @starred.keys().sorted()
+    else => @codes[@page - 2].1
+  }
+}
+
+fn Model.toggle_stars(edit self, ids: [Int]) {
+  if ids.all(id => @starred.has(id)) {
+    @starred.retain(id => not ids.has(id))
+  } else {
+    @starred.extend(ids)
+  }
+}
+
+fn Model.open_code(edit self, entry: (Bool, List<Int>)) {
+  @codes.push_unique(entry)
+  @page = 2 + (@codes.find(entry) else panic("it was just added"))
+}
+
+// Returns the keys that go to a value in a filter, press `key` there and come back.
+fn Model.visit(edit self, column: Column, value: Value, key: Str) -> Text {
+  steps = value - replace(edit @value_cursors[column], value)
+  arrows = if steps < 0 { up.repeat(-steps) } else { down.repeat(steps) }
+  if column == 0 { "{right}{arrows}{key}{left}" } else { "{left}{arrows}{key}{right}" }
+}
+
+type Step =
+  | cross_out(Column, Value)
+  | restore(Column)
+  | star_group(Column, Value)
+  | star_row(ObjectId)
+  | star_what_is_left
+  | clear
+  | next_page
+  | previous_page
+  | send
+  | receive(Shortlist)
+
+// Takes the step in the model, and returns the keys for it.
+fn Model.play(edit self, step: Step, state: Desk) -> Text {
+  match step {
+    :cross_out(column, value) => {
+      if not @crossed_out.add((column, value)) {
+        @crossed_out.retain(out => out != (column, value))
+      }
+
+      @visit(column, value, "x")
+    }
+    :restore(column) => {
+      @crossed_out.retain(out => out.0 != column)
+      @visit(column, 0, "r")
+    }
+    :star_group(column, value) => {
+      @toggle_stars(all_ids().filter(id => @cards[id].facts[column] == value))
+      @visit(column, value, " ")
+    }
+    :star_row(choice) => {
+      ids = @on_page()
+      if ids.is_empty() { return " " }
+      @toggle_stars([ids[choice % ids.size]])
+      "\x1b[H{down.repeat(choice % ids.size)} "
+    }
+    :star_what_is_left => {
+      @starred = Set.of(@on_page().filter(id => not @is_ruled_out(id)))
+      "a"
+    }
+    :clear => {
+      @starred = Set()
+      "c"
+    }
+    :next_page => {
+      @page = (@page + 1) % (@codes.size + 2)
+      "\t"
+    }
+    :previous_page => {
+      @page = (@page + @codes.size + 1) % (@codes.size + 2)
+      "\x1b[Z"
+    }
+    :send => {
+      if not @starred.is_empty() and @codes.last() is not some((true, _)) {
+        @open_code((true, replace(edit @starred, Set()).keys().sorted()))
+      }
+
+      "s\r"
+    }
+    :receive(list) => {
+      @open_code((false, all_ids().filter(id => list.has(id))))
+      pasted(code.encode(state.game.seed, state.game.role.partner(), list))
+    }
+  }
+}
+
+// The words of each line in a panel that has any. The panels are numbered from the left.
+fn panel_lines(screen: Str, panel: Int) -> List<Text> {
+  screen.lines()
+    .filter(line => line.starts_with("│"))
+    .map(line => line.replace("│", "|").split('|').list()[1 + 2 * panel].words().list().join(" "))
+    .filter(words => not words.is_empty())
+}
+
+fn expect_objects(model: Model, role: Role, frame: tui.Frame) {
+  ids = model.on_page()
+  rows = ids.map(id => {
+    Card { name, facts: [first, second] } = model.cards[id]
+    star = if model.starred.has(id) { "★ " } else { "" }
+    "{star}{id + 1} {name} {role.facets[0].value_name(first)} {role.facets[1].value_name(second)}"
+  })
+
+  expect panel_lines(frame.text(), 0)[2..] == rows
+
+  lines = frame.runs()
+  for row, id in ids {
+    expect lines[4 + row].any(run => run.style.strike) == model.is_ruled_out(id)
+  }
+}
+
+fn expect_filter(model: Model, role: Role, screen: Str, column: Column) {
+  lines = panel_lines(screen, column + 1)
+  for value in 0..10 {
+    mark = if model.crossed_out.has((column, value)) { "✗ " } else { "" }
+    count = model.on_page().count(id => model.cards[id].facts[column] == value)
+    tally = if count == 0 { "·" } else { "{count}" }
+    expect lines.has("{mark}{role.facets[column].value_name(value)} {tally}")
+  }
+}
+
+fn expect_status(model: Model, state: Desk, screen: Str) {
+  expect screen.contains(" {model.codes.size.with_noun("exchange", "exchanges")}, par ")
+  if model.codes.get(model.page - 2) is some((true, ids)) {
+    expect code.decode(state.game.seed, state.game.role, player.code_on(screen)).ids() == ids
+  } else if model.codes.last() is some((was_sent, _)) {
+    expect screen.contains(if was_sent { "Waiting for your partner" } else { "It's your turn" })
+  } else {
+    expect screen.contains("Either of you may begin")
+  }
+}
+
+test "the objects, the filters and the turn on the screen agree with a plain model" (
+  role: Role,
+  steps: List<Step>,
+) {
+  set_time_limit(120s)
+  var ann = Player.new(role, "paper moon", tall)
+  var model = Model { cards: ann.state.game.half.cards }
+  for step in steps.first_items(25) {
+    frame = ann.frame_after(model.play(step, ann.state))
+    expect_objects(model, role, frame)
+    for column in 0..2 { expect_filter(model, role, frame.text(), column) }
+    expect_status(model, ann.state, frame.text())
+  }
+}
