@@ -102,6 +102,19 @@ test "a full disk is reported, and the save is tried again" with scenarios {
   })
 }
 
+test "a save that failed is tried once more on the way out" with scenarios {
+  on_machine(() => {
+    ann = start("moon archivist")
+    press(ann, "\r ", "★ 1")
+    set_free_bytes(0)
+    press(ann, "{down} ", "Not saved")
+
+    set_free_bytes(1_000_000)
+    leave(ann, each(Way.quit, :ctrl_c, :hang_up, :terminate))
+    press(start("moon archivist"), "", "★ 2")
+  })
+}
+
 test "the lobby resumes a game by its seed" with scenarios {
   on_machine(() => {
     press(start("moon conservator"), "\r ", "★ 1")
@@ -246,12 +259,7 @@ fn come_back(twin: Player) -> Player {
   Player.at(state, tall)
 }
 
-test "any game is as it was left, on every page, however the program was stopped" (
-  role: Role,
-  visits: Visits,
-  last_way_out: Way,
-) with scenarios {
-  set_time_limit(120s)
+fn expect_each_visit_resumes(role: Role, visits: [Visit], last_way_out: Way) {
   on_machine(() => {
     var window = sit_down(role), twin = Player.new(role, odd_seed, tall)
     window.type_text("\r")
@@ -272,4 +280,27 @@ test "any game is as it was left, on every page, however the program was stopped
     leave(window, last_way_out)
     press_both(sit_down(role), edit twin, "")
   })
+}
+
+test "any game is as it was left, on every page, however the program was stopped" (
+  role: Role,
+  visits: Visits,
+  last_way_out: Way,
+) with scenarios {
+  set_time_limit(120s)
+  expect_each_visit_resumes(role, visits, last_way_out)
+}
+
+// A drawn game seldom stops just after a given move, and the next move's save would cover for it.
+test "each kind of move is saved without waiting for another" with scenarios {
+  move = each(
+    Move.cross_out(true, 3),
+    :cross_out(false, 9),
+    :shortlist(2),
+    :shortlist_what_is_left,
+    :clear,
+    :send,
+    :receive(Shortlist { bits: 6 }),
+  )
+  expect_each_visit_resumes(:archivist, [Visit { moves: [move], way_out: :power_cut }], :power_cut)
 }
