@@ -1,6 +1,9 @@
 // Two players solve whole puzzles as people would: they read the clues' words and the tallies off
 // their screens, and press keys. They never look at the program's own idea of a clue.
-import ./player { Player, down, left, right }
+import ./code
+import ./facts { Role }
+import ./player { Player, down, left, pasted, right }
+import ./shortlist { Shortlist }
 
 // A value in a filter panel, whose column is 0 or 1.
 data Entry { column: Int, row: Int, name: Text, family: Text, is_out: Bool, is_on_page: Bool }
@@ -118,4 +121,41 @@ test "partners who follow the clues' words find the object at par" {
 
   screen = waiter.press("ny")
   expect screen.contains("You found it") and screen.contains("Not a stamp was wasted.")
+}
+
+// The answer to "paper moon" is No. 25, at a par of 4.
+test "the object that's named is the one under the cursor, and only the answer wins" {
+  var ann = Player.new(each(Role.all))
+  id = each(0..50)
+  name = ann.state.game.half.cards[id].name
+  expect ann.press("{down.repeat(id)}n").contains("Is it No. {id + 1}, the {name}?")
+
+  screen = ann.press("y")
+  expect screen.contains(if id == 24 { "You found it" } else { "not the {name}:" })
+  expect screen.contains("Tell your partner to name No. {id + 1} too.")
+  expect screen.contains("No. 25") and screen.contains("Made of amber by Okafor.")
+}
+
+fn receive(edit who: Player, list: Shortlist) {
+  current = who.state.game
+  _ = who.press(pasted(code.encode(current.seed, current.role.partner(), list)))
+}
+
+test "an object can be named from a code's page, and the ending compares the score with par" {
+  (count, remark) = each((3, "Under par!"), (4, "Not a stamp"), (5, "There was a shorter way"))
+  var ann = Player.new(:conservator)
+  for other in 0..count {
+    receive(edit ann, Shortlist.matching(id => id == other or id == 24))
+  }
+
+  screen = ann.press("{down}ny")
+  expect screen.contains("You found it: {count} exchanges, par 4.") and screen.contains(remark)
+  expect not screen.contains("Your last code")
+}
+
+test "the ending still shows a code that may not have been passed on" {
+  var ann = Player.new(:conservator)
+  _ = ann.press(" ")
+  sent = ann.send()
+  expect ann.press("ny").contains("Your last code was {sent}")
 }

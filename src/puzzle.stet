@@ -204,6 +204,13 @@ pub fn Puzzle.judge(self, id: ObjectId) -> Verdict {
   claim result.named == Exhibit { id, object: @place.objects[id] }
   claim result.answer == Exhibit { id: @answer, object: @place.objects[@answer] }
 
+  // The clues that are blamed are just the ones that the object breaks.
+  claim every held: Clue {
+    result.broken_clues.has(held)
+      == ((@conservator_clues.has(held) or @archivist_clues.has(held))
+        and not held.fits(@place.objects[id], @place))
+  }
+
   object = @place.objects[id]
   Verdict {
     named: Exhibit { id, object },

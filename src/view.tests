@@ -108,6 +108,12 @@ test "naming needs a y, and a wrong name shows the answer and the clues that it 
   expect screen.contains("It is not the work of a forger.")
 }
 
+test "there's nothing to name or shortlist on an empty page" {
+  var ann = Player.new(:conservator)
+  expect ann.press("\t n").contains("There's no object on this page")
+  expect ann.press("y\r").contains("Your shortlist: 0 objects") and ann.state.game.named is none
+}
+
 const busy_keys: List<Text> = [
   up,
   down,
