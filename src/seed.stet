@@ -27,4 +27,17 @@ test "case, spacing and the encoding of accents don't change a seed" {
   expect Seed.parse("cafe moth") != Seed.parse("cafemoth")
 }
 
+test "any seed is the same in lower case, spaced out, or with its accents apart" (typed: Text) {
+  chosen = Seed.parse(typed)
+  expect Seed.parse(unicode.lower(typed)) == chosen and Seed.parse(typed.upper_ascii()) == chosen
+  expect Seed.parse(" {typed.replace(" ", "\t\u{a0} ")}\n") == chosen
+  expect Seed.parse(unicode.nfd(typed)) == chosen and Seed.parse(unicode.nfc(typed)) == chosen
+}
+
+// If this fails, some seeds would get new puzzles, and lose their saved games.
+test "digits and punctuation are kept as they are" {
+  marks = `0123456789!"#$%&'()*+,-./:;<=>?@[\]^_{|}~’–…`
+  expect Seed.parse("a{marks} b")?.words == "a{marks} b"
+}
+
 expect Seed.parse("") is none and Seed.parse(" \t") is none
