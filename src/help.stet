@@ -48,7 +48,7 @@ fn sections(role: Role) {
   section(
     "Finish",
     "Press a to shortlist what's left, and send that. If just one of those passes your "
-      + "partner's filter, they name it with n..",
+      + "partner's filter, they name it with n.",
   )
   section(
     "Par",
