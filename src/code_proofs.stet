@@ -51,33 +51,25 @@ pub proof fn trimmed_typo_is_ill_formed(sent: [u8], typed: Str, at: Int) {
   claim not is_well_formed(unicode.trim(typed).bytes)
 
   end = at + 1 + typed.size - sent.size
-  prove is_allowed(sent[0]) and is_allowed(sent[sent.size - 1])
   if is_ink(typed.bytes[0]) and is_ink(typed.bytes[typed.size - 1]) {
-    trimming_stops_at_ink(typed)
     typo_is_ill_formed(sent, typed.bytes, at)
     prove if has_foreign_typo(sent, typed.bytes, at) { not is_allowed(typed.bytes[at]) }
   } else {
+    // The ends were digits, so it's one of those that the typo has replaced.
     prove at == 0 or at == sent.size - 1
-    prove digit_of(sent[at]) is not none
     trimming_adds_no_digits(typed)
     digits_around(sent, at)
     no_digits_in(typed.bytes, at, end)
   }
 }
 
+// A byte that trimming never removes.
 spec fn is_ink(byte: u8) -> Bool { ' ' < byte < 128 }
-
-proof fn trimming_stops_at_ink(typed: Str) {
-  require typed.size > 0, is_ink(typed.bytes[0]), is_ink(typed.bytes[typed.size - 1])
-
-  claim unicode.trim(typed) == typed
-}
 
 proof fn trimming_adds_no_digits(typed: Str) {
   claim digits_in(unicode.trim(typed).bytes).size <= digits_in(typed.bytes).size
 
   kept = unicode.trim(typed).bytes
-  prove any start in 0..=typed.size { appears_at(typed.bytes, kept, start) }
   prove every start in 0..=typed.size {
     if appears_at(typed.bytes, kept, start) { digits_in(kept).size <= digits_in(typed.bytes).size }
   } by {
@@ -89,8 +81,6 @@ proof fn part_has_no_more_digits(whole: [u8], part: [u8], start: Int) {
   require appears_at(whole, part, start)
 
   claim digits_in(part).size <= digits_in(whole).size
-
-  prove whole == whole[..start] + part + whole[start + part.size..]
 }
 
 proof fn no_digits_in(typed: [u8], start: Int, end: Int) {

@@ -38,6 +38,8 @@ pub fn Partners.send(edit self, list: Shortlist) {
 // Enters any code that either side has had so far.
 pub fn Partners.enter(edit self, exchange: Exchange) {
   if not @theirs.exchanges.has(exchange) { return }
+
+  // So only a code that the partner sent is accepted, and it's counted as what they sent.
   prove code.refuses_own_code(@theirs.seed, exchange.sender, exchange.list)
   prove code.restores_shortlist(@theirs.seed, exchange.sender, exchange.list)
   _ = @mine.receive(@theirs.code_for(exchange)) catch _ { return }
@@ -53,8 +55,6 @@ pub proof fn scores_agree(partners: Partners) {
   claim partners.mine.exchanges.size == partners.theirs.exchanges.size
 
   (mine, theirs) = (partners.mine.exchanges, partners.theirs.exchanges)
-  prove every exchange in mine { theirs.has(exchange) }
-  prove every exchange in theirs { mine.has(exchange) }
   pigeonhole(mine, exchange => exchange, theirs)
   pigeonhole(theirs, exchange => exchange, mine)
 }

@@ -49,7 +49,6 @@ fn Progress.resume(self, take fresh: Game) -> Desk {
 
   if @seed != fresh.seed.words { fail Damaged {} }
   for at, exchange in @exchanges {
-    invariant fresh.seed == old fresh.seed and fresh.role == old fresh.role
     invariant if is_playable { fresh.named is none and fresh.exchanges == @exchanges[..at] }
 
     _ = fresh.record(exchange) catch _ { fail Damaged {} }
@@ -91,7 +90,6 @@ pub fn resumes_as_left(left: Desk, fresh: Game) -> Bool {
   if not is_same_side or not fresh.exchanges.is_empty() or fresh.named is not none { return true }
 
   progress = Progress.at(left)
-  prove progress.is_playable_in(fresh)
   resumed = read_game(progress.file_contents(), fresh)
   resumed.game.seed == left.game.seed
     and resumed.game.role == left.game.role
