@@ -4,6 +4,7 @@
 - **What may partners say in their own messages?** The spec doesn't say, and no program could police it. The game asks them to share clues and plans freely, but to pass objects only by code.
 - **What does a wrong answer cost?** The spec doesn't say. Naming an object ends the game, right or wrong, since guessing would otherwise be cheaper than any exchange.
 - **Is an exchange one code, or one each way?** It's taken to be one code, and so is a turn.
+- **Should a seed's case follow Turkish rules too?** It follows Unicode's default ones, so "ışık" and "IŞIK" are different seeds, as are "ipek" and "İPEK". Joining them would give such seeds new puzzles and lose their saved games, so they're left apart.
 
 ## Rules that must always hold
 1. If we enter the same seed, we get the same museum and the same puzzle.
@@ -15,7 +16,7 @@
 7. If I quit and come back tomorrow, my game is as I left it.
 
 ## Other rules
-- A seed is any text that isn't blank. Case, extra spaces and how an accent is encoded don't matter.
+- A seed is any text that isn't blank. Case, extra spaces and how an accent is encoded don't matter, apart from the Turkish i above. Punctuation does, so ' and ’ differ.
 - Codes never have 0, 1, I or O. Dashes and spaces in one are ignored.
 - Either partner may begin. If both do, both codes count.
 - A partner's code can be entered at any time before the end. Your own side's is refused.

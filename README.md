@@ -30,19 +30,28 @@ You take turns. A code for each such clue makes seven exchanges in all, but par 
 
 ## What's proved, and what isn't
 
+The proofs start where a key has been read, and stop where the screen is drawn or a file is written. They're about calls that finish, so they don't rule out a panic.
+
 **Proved**
-- A code, read with the same seed, restores exactly the shortlist that it was made from.
-- A code with any one character replaced by another is refused. The other case of a letter, or a space for a dash, doesn't count as another.
-- A refused code changes nothing in the game. No code is counted twice, and you never send twice in a row.
-- The half of the catalog that's dealt to a side has just that side's two facts. The game gives no verdict until an object is named, and a second naming changes nothing.
-- You win exactly when the object that you name fits all of the clues.
+- Sending on your turn gives a code. While you're both playing the same seed, your partner's side accepts it and opens exactly the shortlist that you had, whatever its case, dashes and spaces, or the whitespace around it.
+- A code with any one character replaced by another is refused, however it was cased or spaced, and nothing changes but the dialog. The other case of a letter, or a space for a dash, doesn't count as another, and blanks and dashes before or after the code aren't part of it.
+- Your own side's code is refused, and any refused code changes nothing in the game.
+- No code is counted twice, and you never send twice in a row. However codes cross, come late or come twice, once they've all been entered your scores agree and it's someone's turn.
+- The puzzle depends on the seed alone. Your game holds your half of it, which has your clues and just your two facts about each object.
+- Each of you has four clues. You can see any group that one of yours names, and the answer is never in that group.
+- The game gives no verdict until an object is named, and a second naming changes nothing. You win exactly when that object fits all of the clues, and the verdict blames just the clues that it breaks.
+- The text that's saved for any game reads back with the same codes, shortlist, filters and named object. That it reaches the disk is only tested.
 
 **Checked on every new puzzle,** with a proof that none gets past the check: both sets of clues together fit exactly one object, either set alone leaves at least four, and each clue is about a fact that only the other partner sees. Puzzles are drawn until one passes. That this ends quickly is only tested.
 
+**Checked by the compiler,** from package.stet: the screen's code can't draw the puzzle or start a game of its own, and only its dialogs can name an object.
+
 **Only tested**
-- A seed gives the same puzzle each time.
+- This build agrees with earlier ones. Tests pin six whole codes, one seed's whole catalog, a digest of 106 more puzzles and a saved file.
+- Case, spacing and the encoding of accents don't change a seed.
 - The clues' words mean what the program checks, and par can be made. Two scripted players solve 30 puzzles by reading their screens.
-- The keys and the screen, including that it never shows your partner's facts before the end.
-- Scores agree, and someone can always go on, when codes cross, come late or come twice.
+- The keys and the screen. On drawn keys, the objects, tallies and turn agree with a plain model, and your partner's facts never show before the end. Naming is tried on all 50 objects of one puzzle.
 - A code with a character dropped, doubled or swapped, or for another seed, is refused. The last two rest on a 19-bit seal, which misses about one in 500,000.
-- Saving and resuming, with a power cut, a full disk, a damaged file or a second window.
+- Every move is saved. Drawn games come back the same on every page after a quit, a signal, a kill or a power cut, and a send is tried with simulated crashes and disk faults. There are also tests of a full disk, several windows at once and a damaged file.
+
+**Not caught:** a saved file has no checksum, so damage that leaves it a legal game goes unnoticed.
