@@ -30,11 +30,11 @@ You take turns. A code for each such clue makes seven exchanges in all, but par 
 
 ## What's proved, and what isn't
 
-The proofs start where a key has been read, and stop where the screen is drawn or a file is written. They're about calls that finish, so they don't rule out a panic.
+The proofs cover the rules of play, and not the code that reads keys, draws the screen or writes files. They're about calls that finish, so they don't rule out a panic.
 
 **Proved**
 - Sending on your turn gives a code. While you're both playing the same seed, your partner's side accepts it and opens exactly the shortlist that you had, whatever its case, dashes and spaces, or the whitespace around it.
-- A code with any one character replaced by another is refused, however it was cased or spaced, and nothing changes but the dialog. The other case of a letter, or a space for a dash, doesn't count as another, and blanks and dashes before or after the code aren't part of it.
+- A code with any one character replaced by another is refused, however it was cased or spaced, and nothing changes but the dialog. The other case of a letter, or a space for a dash, doesn't count as another. A blank in place of the first or last character, with more whitespace beside it, is left to the test of dropped characters below.
 - Your own side's code is refused, and any refused code changes nothing in the game.
 - No code is counted twice, and you never send twice in a row. However codes cross, come late or come twice, once they've all been entered your scores agree and it's someone's turn.
 - The puzzle depends on the seed alone. Your game holds your half of it, which has your clues and just your two facts about each object.

@@ -161,7 +161,7 @@ pub spec fn is_copy_of(sent: [u8], typed: [u8]) -> Bool { bare(typed) == bare(se
 
 // `typed` is `sent` with another character at `at`. The same letter in the other case isn't a typo,
 // and nor is a space for a dash.
-pub spec fn has_one_typo(sent: [u8], typed: [u8], at: Int) -> Bool {
+spec fn has_one_typo(sent: [u8], typed: [u8], at: Int) -> Bool {
   typed.size == sent.size
     and 0 <= at < sent.size
     and typed[..at] == sent[..at]
@@ -171,12 +171,16 @@ pub spec fn has_one_typo(sent: [u8], typed: [u8], at: Int) -> Bool {
 }
 
 // `typed` is `sent` with a character from outside ASCII at `at`, which takes several bytes.
-pub spec fn has_foreign_typo(sent: [u8], typed: [u8], at: Int) -> Bool {
+spec fn has_foreign_typo(sent: [u8], typed: [u8], at: Int) -> Bool {
   end = at + 1 + typed.size - sent.size
   0 <= at < sent.size <= typed.size
     and typed[..at] == sent[..at]
     and typed[end..] == sent[at + 1..]
     and every byte in typed[at..end] { byte >= 128 }
+}
+
+pub spec fn has_any_typo(sent: [u8], typed: [u8], at: Int) -> Bool {
+  has_one_typo(sent, typed, at) or has_foreign_typo(sent, typed, at)
 }
 
 // It has no dash or space at either end.

@@ -42,18 +42,24 @@ proof fn digits_around(typed: [u8], at: Int) {
       + digits_in(typed[at + 1..]).sum()
 }
 
+pub proof fn any_typo_is_ill_formed(sent: [u8], typed: [u8], at: Int) {
+  claim if is_well_formed(sent) and has_any_typo(sent, typed, at) { not is_well_formed(typed) }
+
+  typo_is_ill_formed(sent, typed, at)
+  prove if has_foreign_typo(sent, typed, at) { not is_allowed(typed[at]) }
+}
+
 // Trimming can't mend a typo. One in the middle is left as it is, and one at an end has cost the
 // code a digit.
 pub proof fn trimmed_typo_is_ill_formed(sent: [u8], typed: Str, at: Int) {
   require is_well_formed(sent), has_firm_ends(sent)
-  require has_one_typo(sent, typed.bytes, at) or has_foreign_typo(sent, typed.bytes, at)
+  require has_any_typo(sent, typed.bytes, at)
 
   claim not is_well_formed(unicode.trim(typed).bytes)
 
   end = at + 1 + typed.size - sent.size
   if is_ink(typed.bytes[0]) and is_ink(typed.bytes[typed.size - 1]) {
-    typo_is_ill_formed(sent, typed.bytes, at)
-    prove if has_foreign_typo(sent, typed.bytes, at) { not is_allowed(typed.bytes[at]) }
+    any_typo_is_ill_formed(sent, typed.bytes, at)
   } else {
     // The ends were digits, so it's one of those that the typo has replaced.
     prove at == 0 or at == sent.size - 1

@@ -34,8 +34,9 @@ pub fn delivers_shortlist(edit sender: Desk, edit receiver: Desk, typed: Str) ->
   )
 }
 
-// Your partner means to type your code, in any case or spacing, and gets one character wrong. It's
-// refused, and all that changes on their desk is that the dialog opens, with what they typed.
+// Your partner means to type your code, in any case or spacing, and gets one character wrong. With
+// or without whitespace around it, it's refused, and all that changes on their desk is that the
+// dialog opens, with what they typed.
 pub fn refuses_typo(
   sender: Desk,
   edit receiver: Desk,
@@ -46,12 +47,14 @@ pub fn refuses_typo(
   claim result
 
   sent = sender.code_on_page() else return proof_only(true)
-  spec is_typo = code.is_copy_of(sent.bytes, meant.bytes)
-    and code.has_firm_ends(meant.bytes)
-    and (code.has_one_typo(meant.bytes, typed.bytes, at)
-      or code.has_foreign_typo(meant.bytes, typed.bytes, at))
+  trimmed = unicode.trim(typed)
+  spec is_code = code.is_copy_of(sent.bytes, meant.bytes) and code.has_firm_ends(meant.bytes)
+  spec is_bare_typo = code.has_any_typo(meant.bytes, typed.bytes, at)
+  spec is_padded_typo = code.has_any_typo(meant.bytes, trimmed.bytes, at)
+  spec is_typo = is_code and (is_bare_typo or is_padded_typo)
   proof code.copy_reads_alike(sent.bytes, meant.bytes)
-  proof if is_typo { code.trimmed_typo_is_ill_formed(meant.bytes, typed, at) }
+  proof if is_code and is_bare_typo { code.trimmed_typo_is_ill_formed(meant.bytes, typed, at) }
+  proof code.any_typo_is_ill_formed(meant.bytes, trimmed.bytes, at)
 
   before = copy receiver
   receiver.enter_code(typed)
