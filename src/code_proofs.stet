@@ -46,7 +46,6 @@ pub proof fn any_typo_is_ill_formed(sent: [u8], typed: [u8], at: Int) {
   claim if is_well_formed(sent) and has_any_typo(sent, typed, at) { not is_well_formed(typed) }
 
   typo_is_ill_formed(sent, typed, at)
-  prove if has_foreign_typo(sent, typed, at) { not is_allowed(typed[at]) }
 }
 
 // Trimming can't mend a typo. One in the middle is left as it is, and one at an end has cost the
