@@ -1,4 +1,5 @@
 // These tests run the whole program on a simulated machine.
+import sim
 import tasks
 import extra/tui
 import server/scenarios {
@@ -161,6 +162,7 @@ test "a file that can't be read isn't taken for a new game" with scenarios {
 
 test "of three windows that open at once on one side, just one gets the game" with scenarios {
   on_machine(() => simulate(only: [], () => {
+    sim.set_max_delay(10ms)  // Otherwise a window may not have reached the lock in 5 s.
     windows = List.filled_by(3, _ => start("moon archivist"))
     _ = tasks.sleep(5s)
     expect windows.count(window => screen_of(window).contains("The aim")) == 1
