@@ -97,6 +97,20 @@ test "nothing is sent from an empty shortlist, after Esc or out of turn" {
   expect screen.contains(sent) and screen.contains("1 exchange,")
 }
 
+// Two of the Archivist's clues for this seed name the same group, the sunk objects.
+test "a shortlist that was sent before isn't passed off as a turn" {
+  var ann = Player.new(:archivist, "game 2"), ben = Player.new(:conservator, "game 2")
+  _ = ann.press("{left}{up} ")
+  _ = ben.press("e{ann.send()}\r ")
+  _ = ann.press("e{ben.send()}\r ")
+  expect ann.press("s").contains("It's still your turn")
+
+  screen = ann.press("\r")
+  expect screen.contains("It's your turn") and screen.contains("★ 5")
+  _ = ann.press("{up} ")
+  expect ben.press("e{ann.send()}\r").contains("It's your turn")
+}
+
 test "naming needs a y, and a wrong name shows the answer and the clues that it broke" {
   var ann = Player.new(:conservator)
   expect ann.press("n\r").contains("Is it No. 1, the Hollow Spindle?")
