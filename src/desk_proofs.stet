@@ -34,6 +34,32 @@ pub fn delivers_shortlist(edit sender: Desk, edit receiver: Desk, typed: Str) ->
   )
 }
 
+// A send never only seems to work. Either a notice opens and nothing else changes, or you get a
+// code and it's no longer your turn. Entering that code makes it your partner's, and adds one
+// exchange to each score.
+pub fn hands_over_turn(edit sender: Desk, edit receiver: Desk) -> ProofOnly<Bool> fails nothing {
+  claim result
+
+  if not are_playing_together(sender, receiver) { return proof_only(true) }
+
+  (sender_before, receiver_before) = (copy sender, copy receiver)
+  sender.send()
+  if sender.dialog is some(:notice(_)) {
+    return proof_only(identical(sender, Desk { ..sender_before, dialog: sender.dialog }))
+  }
+
+  sent = sender.code_on_page() else return proof_only(false)
+  receiver.enter_code(sent)
+  proof_only(
+    if game.has_only_real_codes(receiver_before.game, sender_before.game) {
+      not sender.game.is_my_turn()
+        and receiver.game.is_my_turn()
+        and sender.game.exchanges.size == sender_before.game.exchanges.size + 1
+        and receiver.game.exchanges.size == receiver_before.game.exchanges.size + 1
+    }
+  )
+}
+
 // Your partner means to type your code, in any case or spacing, and gets one character wrong. With
 // or without whitespace around it, it's refused, and all that changes on their desk is that the
 // dialog opens, with what they typed.

@@ -11,7 +11,7 @@ spec fn has_caught_up(reader: Game, writer: Game) -> Bool {
 }
 
 // Every code that `reader` has entered is one that `writer` sent.
-spec fn has_only_real_codes(reader: Game, writer: Game) -> Bool {
+pub spec fn has_only_real_codes(reader: Game, writer: Game) -> Bool {
   every exchange in reader.exchanges {
     if exchange.sender == writer.role { writer.exchanges.has(exchange) }
   }
