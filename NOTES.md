@@ -20,7 +20,7 @@
 - Codes never have 0, 1, I or O. Dashes and spaces in one are ignored.
 - Either partner may begin. If both do, both codes count.
 - A partner's code can be entered at any time before the end. Your own side's is refused.
-- An empty shortlist can't be sent. Sending an earlier one again shows its code, and it's still your turn.
+- An empty shortlist can't be sent, and nor can one that you've sent before. A notice says so, and it's still your turn.
 - Sending empties the shortlist. The list and its code stay on a page of their own.
 - The filter hides objects only in the catalog. On a shortlist it strikes them through, and the tallies still count them.
 - "Nothing made of jade…" rules out the jade objects too. The answer is never in a group that a clue names.

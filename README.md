@@ -33,7 +33,8 @@ You take turns. A code for each such clue makes seven exchanges in all, but par 
 The proofs cover the rules of play, and not the code that reads keys, draws the screen or writes files. They're about calls that finish, so they don't rule out a panic.
 
 **Proved**
-- Sending on your turn gives a code. While you're both playing the same seed, your partner's side accepts it and opens exactly the shortlist that you had, whatever its case, dashes and spaces, or the whitespace around it.
+- Sending a new shortlist on your turn gives a code. While you're both playing the same seed, your partner's side accepts it and opens exactly the shortlist that you had, whatever its case, dashes and spaces, or the whitespace around it.
+- A send either opens a notice and changes nothing else, or gives a code and ends your turn. Entering that code makes it your partner's turn, and adds one to each score.
 - A code with any one character replaced by another is refused, however it was cased or spaced, and nothing changes but the dialog. The other case of a letter, or a space for a dash, doesn't count as another. A blank in place of the first or last character, with more whitespace beside it, is left to the test of dropped characters below.
 - Your own side's code is refused, and any refused code changes nothing in the game.
 - No code is counted twice, and you never send twice in a row. However codes cross, come late or come twice, once they've all been entered your scores agree and it's someone's turn.

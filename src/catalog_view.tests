@@ -102,8 +102,11 @@ fn Model.play(edit self, step: Step, state: Desk) -> Text {
       "\x1b[Z"
     }
     :send => {
-      if not @starred.is_empty() and @codes.last() is not some((true, _)) {
-        @open_code((true, replace(edit @starred, Set()).keys().sorted()))
+      entry = (true, @starred.keys().sorted())
+      is_my_turn = @codes.last() is not some((true, _))
+      if is_my_turn and not @starred.is_empty() and not @codes.has(entry) {
+        @starred = Set()
+        @open_code(entry)
       }
 
       "s\r"

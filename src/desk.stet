@@ -101,9 +101,12 @@ pub fn Desk.shortlist_passing(edit self) {
 }
 
 pub fn Desk.ask_to_send(edit self) {
-  @dialog = if not @game.is_my_turn() {
-    :notice(Refusal.not_your_turn.message)
-  } else if @shortlist.is_empty() {
+  @game.check_can_send(@shortlist) catch refusal {
+    @dialog = :notice(refusal.message)
+    return
+  }
+
+  @dialog = if @shortlist.is_empty() {
     :notice("Your shortlist is empty. Press Space to put objects on it.")
   } else {
     :send

@@ -10,17 +10,19 @@ fn are_playing_together(one: Desk, other: Desk) -> Bool {
     and other.game.named is none
 }
 
-// Sending on your turn gives a code. When your partner enters it, in any case or spacing and with
-// any whitespace around it, it's accepted, and opens exactly the shortlist that you had.
+// Sending a new shortlist on your turn gives a code. When your partner enters it, in any case or
+// spacing and with any whitespace around it, it's accepted, and opens exactly the shortlist that
+// you had.
 pub fn delivers_shortlist(edit sender: Desk, edit receiver: Desk, typed: Str) -> ProofOnly<Bool>
     fails nothing {
   claim result
 
-  if not are_playing_together(sender, receiver) or not sender.game.is_my_turn() {
+  list = sender.shortlist
+  is_new = not sender.game.exchanges.has(game.Exchange { sender: sender.game.role, list })
+  if not are_playing_together(sender, receiver) or not sender.game.is_my_turn() or not is_new {
     return proof_only(true)
   }
 
-  list = sender.shortlist
   sender.send()
   sent = sender.code_on_page() else return proof_only(false)
   trimmed = unicode.trim(typed)

@@ -13,6 +13,7 @@ pub data Exchange { sender: Role, list: Shortlist }
 
 pub table Refusal | message: Str {
   not_your_turn   | "It's your partner's turn. Enter their code before you send another."
+  already_sent    | "It's still your turn. You've sent this very list before, and its code is on its page. Change the list to send it."
   game_over       | "The game is over."
 }
 
@@ -80,10 +81,17 @@ pub spec fn counts_once(before: Game, after: Game, exchange: Exchange) -> Bool {
     and after.half == before.half
 }
 
-// Returns the exchange's position. Sending a shortlist again is free.
+// The same list would get the same code, which the partner's side doesn't count again. So it
+// couldn't pass the turn.
+pub fn Game.check_can_send(self, list: Shortlist) {
+  if not @is_my_turn() { fail Refusal.not_your_turn }
+  if @exchanges.has(Exchange { sender: @role, list }) { fail Refusal.already_sent }
+}
+
+// Returns the exchange's position.
 pub fn Game.send(edit self, list: Shortlist) -> Size {
   spec sent = Exchange { sender: old @role, list }
-  claim succeeds == old (@named is none and (@is_my_turn() or @exchanges.has(sent)))
+  claim succeeds == old (@named is none and @is_my_turn() and not @exchanges.has(sent))
   claim if succeeds { counts_once(old self, self, sent) }
   claim if succeeds { @exchanges[result] == Exchange { sender: @role, list } }
   claim if fails { identical(self, old self) }
@@ -116,7 +124,7 @@ pub fn Game.record(edit self, exchange: Exchange) -> Size {
   claim if succeeds { counts_once(old self, self, exchange) }
   claim fails
     == old (@named is not none
-      or (exchange.sender == @role and not @is_my_turn() and not @exchanges.has(exchange)))
+      or (exchange.sender == @role and (not @is_my_turn() or @exchanges.has(exchange))))
   claim if fails or old @exchanges.has(exchange) {
     identical(self, old self)
   } else {
@@ -126,8 +134,8 @@ pub fn Game.record(edit self, exchange: Exchange) -> Size {
   claim if succeeds { @exchanges[result] == exchange }
 
   if @named is not none { fail Refusal.game_over }
+  if exchange.sender == @role { @check_can_send(exchange.list) }
   if @exchanges.find(exchange) is some(at) { return at }
-  if exchange.sender == @role and not @is_my_turn() { fail Refusal.not_your_turn }
 
   @exchanges.push(exchange)
   @exchanges.size - 1

@@ -9,14 +9,15 @@ fn Game.send_code(edit self, list: Shortlist) -> Text {
   @code_for(@exchanges[at])
 }
 
-test "partners take turns, and repeating a code is free" {
+test "partners take turns, a list is sent only once, and entering a code again is free" {
   var ann = new_game(:conservator), ben = new_game(:archivist)
   first = ann.send_code(just(1))
   expect ann.send(just(2)) fails :not_your_turn
-  expect ann.send_code(just(1)) == first
+  expect ann.send(just(1)) fails :not_your_turn
 
   expect ben.receive(first) == 0 and ben.receive(first) == 0
   expect ann.receive(ben.send_code(just(1))) == 1
+  expect ann.send(just(1)) fails :already_sent
   expect ann.exchanges == ben.exchanges and ann.is_my_turn() and not ben.is_my_turn()
 }
 
@@ -48,7 +49,10 @@ test "when codes cross, come late or come twice, the scores agree and someone ca
   for move in moves {
     match move {
       :send(role, id) => {
-        sent = games[Int(role)].send_code(just(id)) catch :not_your_turn { continue }
+        sent = games[Int(role)].send_code(just(id)) catch :not_your_turn | :already_sent {
+          continue
+        }
+
         inboxes[Int(role.partner())].push(sent)
       }
       :enter(role, at) => if inboxes[Int(role)].get(at) is some(sent) {
