@@ -96,6 +96,17 @@ fn pass_groups(edit sender: Player, edit receiver: Player, clues: [Text]) {
   )
 }
 
+// Players have only the help to go by, so this turns the page only if the help says to.
+fn finish_as_help_says(edit who: Player) {
+  (_, some(advice)) = who.press("?").cut_text(" Finish ") else panic("no advice on finishing")
+  _ = who.press("\r")
+  if advice.contains("Tab to the catalog") {
+    while not who.press("\t").contains("Catalog: ") {}
+  }
+
+  _ = who.press("a")
+}
+
 test "partners who follow the clues' words find the object at par" {
   words = "game {each(0..30)}"
   var mover = Player.new(:conservator, words), waiter = Player.new(:archivist, words)
@@ -115,8 +126,7 @@ test "partners who follow the clues' words find the object at par" {
     swap(edit mover_plan, edit waiter_plan)
   }
 
-  while not mover.press("\t").contains("Catalog: ") {}
-  _ = mover.press("a")
+  finish_as_help_says(edit mover)
   expect waiter.press("e{mover.send()}\ra\t\t").contains("Your shortlist: 1 object,")
 
   screen = waiter.press("ny")
