@@ -13,7 +13,7 @@ It looks best at 80 by 24 or larger, and uses no network: codes go through your 
 1. Message each other your clues. On your honor, objects and their facts travel only by code.
 2. Some clues you can apply at once. For "It is kept upstairs", the Archivist crosses out the other rooms.
 3. The rest need a code. For "Nothing made of jade is in the same room", the Conservator shortlists everything of jade and sends its code, which looks like `22442-2J23J-JQBQQ`. The Archivist opens it and crosses out every room on it. For "Something made of jade…", they cross out all the other rooms.
-4. One of you sends whatever is left, and the other names the one object on that list that passes their own filter. There's no second guess.
+4. One of you turns back to the catalog and sends whatever is left there, and the other names the one object on that list that passes their own filter. There's no second guess.
 
 You take turns. A code for each such clue makes seven exchanges in all, but par is four or five: work out which clues can share a code, and who should begin. Beating par takes luck or nerve.
 

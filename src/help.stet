@@ -47,8 +47,8 @@ fn sections(role: Role) {
   )
   section(
     "Finish",
-    "Press a to shortlist what's left, and send that. If just one of those passes your "
-      + "partner's filter, they name it with n.",
+    "Tab to the catalog, press a to shortlist what's left, and send it. If just one of those "
+      + "passes your partner's filter, they name it with n.",
   )
   section(
     "Par",
