@@ -35,7 +35,7 @@ The proofs cover the rules of play, and not the code that reads keys, draws the 
 **Proved**
 - Sending a new shortlist on your turn gives a code. While you're both playing the same seed, your partner's side accepts it and opens exactly the shortlist that you had, whatever its case, dashes and spaces, or the whitespace around it.
 - A send either opens a notice and changes nothing else, or gives a code and ends your turn. Entering that code makes it your partner's turn, and adds one to each score.
-- A code with any one character replaced by another is refused, however it was cased or spaced, and nothing changes but the dialog. The other case of a letter, or a space for a dash, doesn't count as another. A blank in place of the first or last character, with more whitespace beside it, is left to the test of dropped characters below.
+- A code with any one character replaced by another is refused, however it was cased or spaced, and nothing changes but the dialog. The other case of a letter, or a space for a dash, doesn't count as another. Anything with fewer than 15 letters and digits is refused in the same way.
 - Your own side's code is refused, and any refused code changes nothing in the game.
 - No code is counted twice, and you never send twice in a row. However codes cross, come late or come twice, once they've all been entered your scores agree and it's someone's turn.
 - The puzzle depends on the seed alone. Your game holds your half of it, which has your clues and just your two facts about each object.
@@ -52,7 +52,7 @@ The proofs cover the rules of play, and not the code that reads keys, draws the 
 - Case, spacing and the encoding of accents don't change a seed.
 - The clues' words mean what the program checks, and par can be made. Two scripted players solve 30 puzzles by reading their screens.
 - The keys and the screen. On drawn keys, the objects, tallies and turn agree with a plain model, and your partner's facts never show before the end. Naming is tried on all 50 objects of one puzzle.
-- A code with a character dropped, doubled or swapped, or for another seed, is refused. The last two rest on a 19-bit seal, which misses about one in 500,000.
+- A code with a letter or digit doubled or swapped with the next, or for another seed, is refused. The last two rest on a 19-bit seal, which misses about one in 500,000.
 - Every move is saved. Drawn games come back the same on every page after a quit, a signal, a kill or a power cut, and a send is tried with simulated crashes and disk faults. There are also tests of a full disk, several windows at once and a damaged file.
 
 **Not caught:** a saved file has no checksum, so damage that leaves it a legal game goes unnoticed.

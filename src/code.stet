@@ -183,6 +183,11 @@ pub spec fn has_any_typo(sent: [u8], typed: [u8], at: Int) -> Bool {
   has_one_typo(sent, typed, at) or has_foreign_typo(sent, typed, at)
 }
 
+spec fn is_alphanumeric(byte: u8) -> Bool { byte is '0'..='9' | 'A'..='Z' | 'a'..='z' }
+
+// It has fewer letters and digits than a code, whatever else it has.
+pub spec fn is_too_short(typed: [u8]) -> Bool { typed.count(byte => is_alphanumeric(byte)) < 15 }
+
 // It has no dash or space at either end.
 pub spec fn has_firm_ends(typed: [u8]) -> Bool {
   typed.size > 0 and not (typed[0] is '-' | ' ') and not (typed[typed.size - 1] is '-' | ' ')

@@ -68,6 +68,17 @@ pub proof fn trimmed_typo_is_ill_formed(sent: [u8], typed: Str, at: Int) {
   }
 }
 
+pub proof fn trimmed_short_code_is_ill_formed(typed: Str) {
+  claim if is_too_short(typed.bytes) { not is_well_formed(unicode.trim(typed).bytes) }
+
+  trimming_adds_no_digits(typed)
+  digits_are_alphanumeric(typed.bytes)
+}
+
+proof fn digits_are_alphanumeric(typed: [u8]) {
+  claim digits_in(typed).size <= typed.count(byte => is_alphanumeric(byte))
+}
+
 // A byte that trimming never removes.
 spec fn is_ink(byte: u8) -> Bool { ' ' < byte < 128 }
 

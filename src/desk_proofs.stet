@@ -62,9 +62,9 @@ pub fn hands_over_turn(edit sender: Desk, edit receiver: Desk) -> ProofOnly<Bool
   )
 }
 
-// Your partner means to type your code, in any case or spacing, and gets one character wrong. With
-// or without whitespace around it, it's refused, and all that changes on their desk is that the
-// dialog opens, with what they typed.
+// Your partner means to type your code, in any case or spacing, and gets one character wrong or
+// leaves some out. With or without whitespace around it, it's refused, and all that changes on
+// their desk is that the dialog opens, with what they typed.
 pub fn refuses_typo(
   sender: Desk,
   edit receiver: Desk,
@@ -79,10 +79,11 @@ pub fn refuses_typo(
   spec is_code = code.is_copy_of(sent.bytes, meant.bytes) and code.has_firm_ends(meant.bytes)
   spec is_bare_typo = code.has_any_typo(meant.bytes, typed.bytes, at)
   spec is_padded_typo = code.has_any_typo(meant.bytes, trimmed.bytes, at)
-  spec is_typo = is_code and (is_bare_typo or is_padded_typo)
+  spec is_typo = (is_code and (is_bare_typo or is_padded_typo)) or code.is_too_short(typed.bytes)
   proof code.copy_reads_alike(sent.bytes, meant.bytes)
   proof if is_code and is_bare_typo { code.trimmed_typo_is_ill_formed(meant.bytes, typed, at) }
   proof code.any_typo_is_ill_formed(meant.bytes, trimmed.bytes, at)
+  proof code.trimmed_short_code_is_ill_formed(typed)
 
   before = copy receiver
   receiver.enter_code(typed)

@@ -65,8 +65,10 @@ test "whitespace in place of any one character of a code isn't trimmed into a go
   sent = ann.send()
   for at in 0..sent.size {
     for slip in ["\t", "\u{a0}", "\u{3000}"] {
-      ben.state.enter_code("{sent[..at]}{slip}{sent[at + 1..]}")
-      expect ben.state.dialog is some(:enter_code(_)) and ben.state.game.exchanges.is_empty()
+      for padding in ["", " "] {
+        ben.state.enter_code("{padding}{sent[..at]}{slip}{sent[at + 1..]}{padding}")
+        expect ben.state.dialog is some(:enter_code(_)) and ben.state.game.exchanges.is_empty()
+      }
     }
   }
 }
