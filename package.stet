@@ -7,7 +7,9 @@ limits src/main.stet
   // Any module could work out the partner's half from the seed, or see the answer by naming an
   // object in a copy of the game.
   only src/game may use src/puzzle.Puzzle.from_seed
+  only src/puzzle may use src/museum.Museum.invent
   only src/main may use src/game.Game.new
+  nobody may use src/game.Partners.new
   only src/dialogs, src/saves may use src/game.Game.name_object
   // Other code has to go through a code to count an exchange.
   only src/saves may use src/game.Game.record
