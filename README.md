@@ -6,7 +6,7 @@ A terminal puzzle for two distant partners. You enter the same seed and get the 
     tmp/main                            # asks for a seed and a side
     tmp/main "paper moon" archivist     # or give them here
 
-It looks best at 80 by 24 or larger, and uses no network: codes go through your own messages. Every move is saved, so enter the same seed and side to resume. The files are in `$XDG_STATE_HOME/half-a-catalog`, or else `~/.local/state/half-a-catalog`.
+It looks best at 80 by 24 or larger, and needs 51 columns to show a whole code. It uses no network: codes go through your own messages. Every move is saved, so enter the same seed and side to resume. The files are in `$XDG_STATE_HOME/half-a-catalog`, or else `$LOCALAPPDATA/half-a-catalog`, or else `~/.local/state/half-a-catalog`.
 
 ## How to play
 
@@ -15,7 +15,7 @@ It looks best at 80 by 24 or larger, and uses no network: codes go through your 
 3. The rest need a code. For "Nothing made of jade is in the same room", the Conservator shortlists everything of jade and sends its code, which looks like `22442-2J23J-JQBQQ`. The Archivist opens it and crosses out every room on it. For "Something made of jade…", they cross out all the other rooms.
 4. One of you turns back to the catalog and sends whatever is left there, and the other names the one object on that list that passes their own filter. There's no second guess.
 
-You take turns. A code for each such clue makes seven exchanges in all, but par is four or five: work out which clues can share a code, and who should begin. Beating par takes luck or nerve.
+You take turns, and can't send the same list twice: if two clues name one group, its code serves for both. A code for each of six groups makes seven exchanges in all, but par is four or five: work out which clues can share a code, and who should begin. Beating par takes luck or nerve.
 
 | Key | Does |
 |-|-|
@@ -43,7 +43,7 @@ The proofs cover the rules of play, and not the code that reads keys, draws the 
 - The game gives no verdict until an object is named, and a second naming changes nothing. You win exactly when that object fits all of the clues, and the verdict blames just the clues that it breaks.
 - The text that's saved for any game reads back with the same codes, shortlist, filters and named object. That it reaches the disk is only tested.
 
-**Checked on every new puzzle,** with a proof that none gets past the check: both sets of clues together fit exactly one object, either set alone leaves at least four, and each clue is about a fact that only the other partner sees. Puzzles are drawn until one passes. That this ends quickly is only tested.
+**Checked on every new puzzle,** with a proof that none gets past the check: both sets of clues together fit exactly one object, either set alone leaves at least four, and each clue is about a fact that only the other partner sees. The four may include a "Something" clue's own group (see NOTES.md). Puzzles are drawn until one passes. That this ends quickly is only tested.
 
 **Checked by the compiler,** from package.stet: the screen's code can't draw the puzzle or start a game of its own, and only its dialogs can name an object.
 
