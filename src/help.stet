@@ -47,7 +47,7 @@ fn sections(role: Role) {
   )
   section(
     "Finish",
-    "Tab to the catalog, press a to shortlist what's left, and send it. If just one of those "
+    "Tab to the catalog, press a to shortlist what's left, and send it. If just one "
       + "passes your partner's filter, they name it with n.",
   )
   section(

@@ -171,6 +171,6 @@ test "no keys and no size of window bring up the partner's facts" (
 test "the help fits on the screen, and closes again" {
   var ann = Player.new(each(Role.all))
   screen = ann.press("?")
-  expect screen.contains("The aim") and screen.contains("begin.")
+  expect screen.contains("The aim") and screen.contains("begin.") and not screen.contains("┃")
   expect ann.press("\r ").contains("★ 1")
 }
