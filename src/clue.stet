@@ -2,6 +2,14 @@
 import ./facts { Facet, Family, Role, Value, family_of }
 import ./museum { Museum, Object }
 
+pub const clues_per_hand = 4
+
+// A clue's place among its holder's.
+pub type ClueId = Int where 0 <= it < clues_per_hand
+
+// What both partners call a clue, from C1 to A4.
+pub fn label(holder: Role, id: ClueId) -> Text { "{holder.title[..1]}{id + 1}" }
+
 // All the objects that have one value, such as everything made of amber.
 pub data Group { facet: Facet, value: Value }
 

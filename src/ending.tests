@@ -33,7 +33,7 @@ fn read_filters(screen: Str) -> List<Entry> {
 }
 
 fn read_clues(screen: Str) -> List<Text> {
-  screen.lines().filter(line => line.contains("•")).map(line => line.replace("  • ", ""))
+  screen.lines()[17..21].map(line => "{line[5..line.find_or_end('.')]}")
 }
 
 fn column_of(sentence: Str) -> Int {

@@ -1,6 +1,7 @@
 // The game's screen, and the keys that work all over it.
 import extra/term_ui as ui
 import ./catalog_view
+import ./clue_view
 import ./desk { CodeEntry, Desk }
 import ./dialogs
 import ./ending
@@ -20,7 +21,7 @@ pub fn show(edit state: Desk) {
   }
 
   catalog_view.show(edit state)
-  clue_list(state.game)
+  clue_view.show(state.game)
   status_line(state)
   key_hints()
   if state.dialog is none { handle_keys(edit state) } else { dialogs.show(edit state) }
@@ -52,14 +53,6 @@ fn title_bar(current: Game) {
     ui.label(current.half.title, style: styles.heading)
     ui.label("{current.role.title} · {current.seed.words}", align: :right, width: :fill)
   })
-}
-
-fn clue_list(current: Game) {
-  ui.label(
-    " Your clues, which only the {current.role.partner().title} can check",
-    style: styles.heading,
-  )
-  for held in current.half.clues { ui.label("  • {held.sentence()}") }
 }
 
 fn status_line(state: Desk) {

@@ -13,6 +13,15 @@ test "each partner sees their own facts and clues" {
   }
 }
 
+test "clues are labeled by their holder and their order" {
+  (role, first, last) = each(
+    (Role.conservator, "C1 It is not remembered", "C4 Nothing made of marble"),
+    (Role.archivist, "A1 It is not the work", "A4 Nothing once ransomed"),
+  )
+  var ann = Player.new(role)
+  expect ann.press("").contains(first) and ann.press("").contains(last)
+}
+
 test "crossing out narrows the catalog, and can be undone" {
   var ann = Player.new(:conservator)
   expect ann.press("{right}x{up}x").contains("40 of 50 left")
