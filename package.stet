@@ -13,3 +13,6 @@ limits src/main.stet
   only src/dialogs, src/saves may use src/game.Game.name_object
   // Other code has to go through a code to count an exchange.
   only src/saves may use src/game.Game.record
+  // The partner's clues show only once their card has been entered.
+  only src/game may use src/code.encode_card
+  only src/saves may use src/game.Game.record_card

@@ -1,15 +1,33 @@
-// The rows under the catalog, which show the clues.
+// The five rows under the catalog, which show either this side's clues or the board of the
+// partner's.
 import extra/term_ui as ui
 import ./clue
+import ./desk { Desk }
 import ./game { Game }
 import ./styles
 
-pub fn show(current: Game) {
+pub fn show(state: Desk) {
+  ui.column(height: :fixed(5), padding: (1, 0), children: () => {
+    if state.is_on_board { partner_clues(state.game) } else { own_clues(state.game) }
+  })
+}
+
+fn own_clues(current: Game) {
   ui.label(
-    " Your clues, which only the {current.role.partner().title} can check",
+    "Your clues, which only the {current.role.partner().title} can check",
     style: styles.heading,
   )
-  for at, held in current.half.clues {
-    ui.label("  {clue.label(current.role, at)} {held.sentence()}")
+  for id, held in current.half.clues {
+    ui.label(" {clue.label(current.role, id)} {held.sentence()}")
   }
+}
+
+fn partner_clues(current: Game) {
+  partner = current.role.partner()
+  ui.label("Board: the {partner.title}'s clues", style: styles.heading)
+  if not current.has_card() {
+    ui.text(" You have no card yet. Your partner finds it with k, and you enter it with e.")
+  }
+
+  for id, held in current.partner_clues { ui.label(" {clue.label(partner, id)} {held.sentence()}") }
 }

@@ -3,6 +3,9 @@
 // A code is 15 digits in base 32. Ten are the shortlist, with a bit for each object. Four are a
 // seal, which ties it to its seed and its sender. The last makes the digits add up to a multiple of
 // 32, so that one wrong character is caught for certain, and not just by the seal's good odds.
+//
+// A clue card has the same form. The seed already gives both sides the clues, so a card only has to
+// show who sent it, and for which seed.
 part code_proofs
 
 import sha256
@@ -78,6 +81,13 @@ fn pack(list: Shortlist, sealed: u64) -> Digits {
   digits
 }
 
+// A hash stands in for the shortlist. Its seal is off by one bit, so that no shortlist has this
+// code.
+fn card_digits(game: Seed, sender: Role) -> Digits {
+  filler = Shortlist { bits: sha256.sha256("{sender.name} card {game.words}").load_le64(0) >> 14 }
+  pack(filler, seal(game, sender, filler) ^ 2)
+}
+
 fn unpack(digits: [Digit]) -> Shortlist {
   require digits.size == digit_count
 
@@ -125,7 +135,21 @@ pub fn encode(game: Seed, sender: Role, list: Shortlist) -> Text {
   write_digits(pack(list, seal(game, sender, list)))
 }
 
-// Reads a code that `sender` made. Case, dashes and spaces make no difference.
+pub fn encode_card(game: Seed, sender: Role) -> Text {
+  claim is_well_formed(result.bytes) and has_firm_ends(result.bytes)
+
+  write_digits(card_digits(game, sender))
+}
+
+// As with any code, case, dashes and spaces make no difference.
+pub fn is_card(game: Seed, sender: Role, typed: Str) -> Bool {
+  claim if result { is_well_formed(typed.bytes) }
+
+  digits = read_digits(typed) catch _ { return false }
+  digits == card_digits(game, sender)
+}
+
+// Reads a shortlist's code that `sender` made. Case, dashes and spaces make no difference.
 pub fn decode(game: Seed, sender: Role, typed: Str) -> Shortlist {
   claim if not is_well_formed(typed.bytes) { fails }
   claim if typed.bytes.any(byte => byte >= 128) { fails }
@@ -134,6 +158,7 @@ pub fn decode(game: Seed, sender: Role, typed: Str) -> Shortlist {
   list = unpack(digits)
   if digits == pack(list, seal(game, sender, list)) { return list }
   if digits == pack(list, seal(game, sender.partner(), list)) { fail BadCode.own_side }
+  if digits == card_digits(game, sender.partner()) { fail BadCode.own_side }
   fail BadCode.wrong_seal
 }
 

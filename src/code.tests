@@ -31,6 +31,25 @@ test "a shortlist's code never changes" {
   expect is_code_both_ways("Straße CAFÉ 月", :conservator, [1, 2, 3, 30, 31], "G2222-25222-U85HX")
 }
 
+test "a clue card never changes" {
+  expect encode_card(seed_of("paper moon"), :conservator) == "UNB4W-65MMT-EBMMC"
+  expect encode_card(seed_of("paper moon"), :archivist) == "SVKFD-LHP67-MAM7L"
+}
+
+test "a card and a shortlist's code aren't taken for each other" (
+  game: Seed,
+  sender: Role,
+  list: Shortlist,
+) {
+  card = encode_card(game, sender)
+  expect is_card(game, sender, card) and not is_card(game, sender.partner(), card)
+  expect decode(game, sender, card) fails :wrong_seal
+  expect decode(game, sender.partner(), card) fails :own_side
+
+  lookalike = unpack(read_digits(card))
+  expect not is_card(game, sender, encode(game, sender, each(list, lookalike)))
+}
+
 test "each digit keeps its character" {
   expect write_digits(List.filled_by(32, digit => Digit(digit)))
     == "23456-789AB-CDEFG-HJKLM-NPQRS-TUVWX-YZ"

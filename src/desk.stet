@@ -18,7 +18,7 @@ pub type Page = catalog | shortlist | exchange(Size)
 
 pub data CodeEntry { typed: Text = "", problem: Text = "" }
 
-pub type Dialog = notice(Text) | send | enter_code(CodeEntry) | name(ObjectId)
+pub type Dialog = notice(Text) | send | clue_card | enter_code(CodeEntry) | name(ObjectId)
 
 pub data Desk {
   game: Game,
@@ -28,6 +28,7 @@ pub data Desk {
   selected_row: Size = 0,
   selected_values: [Value; 2] = [0, 0],
   dialog: Dialog? = none,
+  is_on_board: Bool = false,  // The partner's clues are showing, in place of this side's.
   is_reading_help: Bool = false,
 }
 
@@ -126,7 +127,13 @@ pub fn Desk.send(edit self) {
 
 // A code that's refused stays in the dialog, to be corrected.
 pub fn Desk.enter_code(edit self, typed: Str) {
-  at = @game.receive(unicode.trim(typed)) catch e {
+  trimmed = unicode.trim(typed)
+  if @game.receive_card(trimmed) {
+    (@dialog, @is_on_board) = (none, true)
+    return
+  }
+
+  at = @game.receive(trimmed) catch e {
     problem = match e {
       BadCode(bad) => bad.message
       Refusal(refusal) => refusal.message

@@ -10,6 +10,7 @@ pub fn show(edit state: Desk) {
   match dialog {
     :notice(message) => notice(edit state, message)
     :send => confirm_send(edit state)
+    :clue_card => clue_card(edit state)
     :enter_code(entry) => enter_code(edit state, entry)
     :name(id) => confirm_name(edit state, id)
   }
@@ -30,6 +31,15 @@ fn confirm_send(edit state: Desk) {
     hints.show([("Enter", "make the code"), ("Esc", "back")])
     if ui.is_pressed(:enter) { state.send() }
     if ui.is_pressed(:escape) { state.dialog = none }
+  })
+}
+
+fn clue_card(edit state: Desk) {
+  ui.dialog("clue card", "Your clue card", width: :fixed(51), gap: 1, () => {
+    ui.text("Message this to your partner: {state.game.clue_card()}", style: styles.good)
+    ui.text("It puts your four clues on their board. A card is no exchange, and costs no turn.")
+    hints.show([("Esc", "back")])
+    if ui.is_pressed(:escape) or ui.is_pressed(:enter) { state.dialog = none }
   })
 }
 

@@ -2,6 +2,7 @@
 // puzzle is private to this module, so the screen can't show more than this partner's half.
 part game_proofs
 
+import ./clue { Clue }
 import ./code
 import ./facts { Role }
 import ./museum { ObjectId }
@@ -23,10 +24,13 @@ pub type Game {
   pub readonly half: Half,
   pub readonly exchanges: List<Exchange> = [],
   pub readonly named: ObjectId? = none,
+  pub readonly partner_clues: List<Clue> = [],  // empty until the partner's card is entered
   puzzle: Puzzle,
 }
   // The screen is drawn from this side's half of the puzzle, and never the partner's.
   claim @half == @puzzle.half(@role)
+  // A card shows exactly the partner's clues.
+  claim @partner_clues.is_empty() or @partner_clues == @puzzle.half(@role.partner()).clues
   // No code is counted twice.
   claim every exchange in @exchanges { @exchanges.count(other => other == exchange) == 1 }
   // You never send twice in a row.
@@ -46,7 +50,7 @@ pub fn Game.new(take chosen: Seed, role: Role) -> Game {
   // The puzzle depends on the seed alone, so both sides have the same one.
   claim result.puzzle == Puzzle.from_seed(chosen)
   claim result.seed == chosen and result.role == role
-  claim result.exchanges.is_empty() and result.named is none
+  claim result.exchanges.is_empty() and result.named is none and not result.has_card()
 
   drawn = Puzzle.from_seed(chosen)
   Game { seed: chosen, role, half: drawn.half(role), puzzle: drawn }
@@ -67,6 +71,26 @@ pub fn Game.code_for(self, exchange: Exchange) -> Text {
   code.encode(@seed, exchange.sender, exchange.list)
 }
 
+pub fn Game.clue_card(self) -> Text { code.encode_card(@seed, @role) }
+
+// Whether the partner's card has been entered.
+pub fn Game.has_card(self) -> Bool { not @partner_clues.is_empty() }
+
+// Returns false if this isn't the partner's card.
+pub fn Game.receive_card(edit self, typed: Str) -> Bool {
+  claim result == code.is_card(@seed, @role.partner(), typed)
+  claim if result { @has_card() } else { identical(self, old self) }
+
+  // A card is no exchange, and changes nothing else.
+  claim identical(self, Game { ..old self, partner_clues: @partner_clues })
+
+  if not code.is_card(@seed, @role.partner(), typed) { return false }
+  @record_card()
+  true
+}
+
+pub fn Game.record_card(edit self) { @partner_clues = @puzzle.half(@role.partner()).clues }
+
 // `after` is `before` with the exchange counted once, and nothing else changed.
 pub spec fn counts_once(before: Game, after: Game, exchange: Exchange) -> Bool {
   (if before.exchanges.has(exchange) {
@@ -79,6 +103,7 @@ pub spec fn counts_once(before: Game, after: Game, exchange: Exchange) -> Bool {
     and after.named == before.named
     and after.puzzle == before.puzzle
     and after.half == before.half
+    and after.partner_clues == before.partner_clues
 }
 
 // The same list would get the same code, which the partner's side doesn't count again. So it

@@ -46,3 +46,10 @@ pub fn code_on(screen: Str) -> Text {
 
 // Sends the shortlist, and reads its code off the screen.
 pub fn Player.send(edit self) -> Text { code_on(@press("s\r")) }
+
+// Reads this side's clue card off the screen.
+pub fn Player.clue_card(edit self) -> Text {
+  card = code_on(@press("k"))
+  _ = @press("\r")
+  card
+}

@@ -15,6 +15,7 @@ pub data Progress {
   named: ObjectId?,
   shortlist: Shortlist,
   crossed_out: CrossedOut,
+  has_card: Bool = false,
 }
 
 Progress is Json { is_saved = true }
@@ -28,6 +29,7 @@ pub fn Progress.at(state: Desk) -> Progress {
     named: state.game.named,
     shortlist: state.shortlist,
     crossed_out: state.crossed_out,
+    has_card: state.game.has_card(),
   }
 }
 
@@ -35,6 +37,7 @@ pub fn Progress.at(state: Desk) -> Progress {
 spec fn Progress.is_playable_in(self, fresh: Game) -> Bool {
   fresh.exchanges.is_empty()
     and fresh.named is none
+    and not fresh.has_card()
     and @seed == fresh.seed.words
     and game.is_fair_history(@exchanges, fresh.role)
 }
@@ -54,6 +57,7 @@ fn Progress.resume(self, take fresh: Game) -> Desk {
     _ = fresh.record(exchange) catch _ { fail Damaged {} }
   }
 
+  if @has_card { fresh.record_card() }
   if @named is some(id) { fresh.name_object(id) }
 
   var state = Desk { game: fresh, shortlist: @shortlist, crossed_out: @crossed_out }
@@ -82,12 +86,14 @@ fn read_game(contents: [u8], fresh: Game) -> Desk {
   progress.resume(fresh)
 }
 
-// Whatever is saved is accepted again, and gives the same codes, answer, shortlist and filters.
+// Whatever is saved is accepted again, and gives the same codes, card, answer, shortlist and
+// filters.
 pub fn resumes_as_left(left: Desk, fresh: Game) -> Bool {
   claim succeeds and result
 
   is_same_side = fresh.seed == left.game.seed and fresh.role == left.game.role
-  if not is_same_side or not fresh.exchanges.is_empty() or fresh.named is not none { return true }
+  is_new = fresh.exchanges.is_empty() and fresh.named is none and not fresh.has_card()
+  if not is_same_side or not is_new { return true }
 
   progress = Progress.at(left)
   resumed = read_game(progress.file_contents(), fresh)
@@ -95,6 +101,7 @@ pub fn resumes_as_left(left: Desk, fresh: Game) -> Bool {
     and resumed.game.role == left.game.role
     and resumed.game.exchanges == left.game.exchanges
     and resumed.game.named == left.game.named
+    and resumed.game.has_card() == left.game.has_card()
     and resumed.shortlist == left.shortlist
     and resumed.crossed_out == left.crossed_out
 }

@@ -202,6 +202,7 @@ type Move =
   | clear
   | send
   | receive(Shortlist)
+  | enter_card
 
 type Visit { moves: List<Move>, way_out: Way } where moves.size <= 6
 type Visits = List<Visit> where it.size <= 3
@@ -218,6 +219,7 @@ fn keys_for(move: Move, current: Game) -> Text {
     :clear => "c"
     :send => "s\r"
     :receive(list) => pasted(code.encode(current.seed, current.role.partner(), list))
+    :enter_card => pasted(code.encode_card(current.seed, current.role.partner()))
   }
 }
 
@@ -275,6 +277,7 @@ fn expect_each_visit_resumes(role: Role, visits: [Visit], last_way_out: Way) {
 
       (window, twin) = (sit_down(role), come_back(twin))
       for _ in twin.state.pages() { press_both(window, edit twin, "\t") }
+      press_both(window, edit twin, "b")
     }
 
     press_both(window, edit twin, "ny")
@@ -303,6 +306,7 @@ test "each kind of move is saved without waiting for another" with scenarios {
     :clear,
     :send,
     :receive(Shortlist { bits: 6 }),
+    :enter_card,
   )
   expect_each_visit_resumes(:archivist, [Visit { moves: [move], way_out: :power_cut }], :power_cut)
 }

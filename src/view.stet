@@ -21,9 +21,9 @@ pub fn show(edit state: Desk) {
   }
 
   catalog_view.show(edit state)
-  clue_view.show(state.game)
+  clue_view.show(state)
   status_line(state)
-  key_hints()
+  key_hints(state)
   if state.dialog is none { handle_keys(edit state) } else { dialogs.show(edit state) }
 }
 
@@ -41,6 +41,8 @@ fn handle_keys(edit state: Desk) {
 
   if ui.is_pressed(:char('s')) { state.ask_to_send() }
   if ui.is_pressed(:char('e')) { state.dialog = :enter_code(CodeEntry {}) }
+  if ui.is_pressed(:char('k')) { state.dialog = :clue_card }
+  if ui.is_pressed(:char('b')) { state.is_on_board = not state.is_on_board }
   if ui.is_pressed(:char('n')) { state.ask_to_name() }
   if ui.is_pressed(:char('a')) { state.shortlist_passing() }
   if ui.is_pressed(:char('c')) { state.shortlist = Shortlist {} }
@@ -70,7 +72,7 @@ fn status_line(state: Desk) {
 
 fn whose_turn(current: Game) -> Text {
   if current.exchanges.is_empty() {
-    return "Tell each other your clues. Either of you may begin."
+    return "Swap clue cards with k and e. Either of you may begin."
   }
 
   if current.is_my_turn() {
@@ -80,7 +82,7 @@ fn whose_turn(current: Game) -> Text {
   }
 }
 
-fn key_hints() {
+fn key_hints(state: Desk) {
   if catalog_view.is_on_filter() {
     hints.show([
       ("←↑↓→", "move"),
@@ -102,8 +104,10 @@ fn key_hints() {
   hints.show([
     ("s", "send ★"),
     ("e", "enter a code"),
+    ("k", "card"),
+    ("b", if state.is_on_board { "clues" } else { "board" }),
     ("n", "name it"),
     ("?", "help"),
-    ("q", "save and quit"),
+    ("q", "quit"),
   ])
 }
