@@ -1,8 +1,10 @@
 // The three panels for browsing: a page of objects, and a filter for each of the two facets.
 import extra/term_ui as ui
 import extra/tui { Run, Style }
-import ./desk { Column, Desk, Page }
-import ./facts { Value, family_of, value_count }
+import ./board
+import ./clue
+import ./desk { Desk, Page }
+import ./facts { Column, Value, family_of, value_count }
 import ./museum { ObjectId, object_count }
 import ./styles
 
@@ -47,8 +49,15 @@ fn objects_panel(edit state: Desk) {
       state.selected_row,
       (row, column) => { object_cell(state, ids[row], column) },
     )
+    if state.page is :exchange(at) and is_sent(state, at) { served_line(state) }
     if ui.is_pressed(:char(' ')) { state.toggle_selected_object() }
   })
+}
+
+fn served_line(state: Desk) {
+  served = board.clues_served(state.game.half, state.shown())
+  names = if served.is_empty() { "no clue" } else { clue.labels(state.game.role, served) }
+  ui.text(" This list serves {names}.", style: styles.good)
 }
 
 fn page_title(state: Desk) -> Text {

@@ -1,5 +1,6 @@
 // Compares the whole catalog screen, after drawn keys, with a plain model of the rules in README.md
-// and NOTES.md. The model shares only the dealt cards and the codes with the program.
+// and NOTES.md. The model shares only the dealt cards, the clues and the codes with the program.
+import ./clue { Clue, ClueId }
 import ./code
 import ./facts { Role }
 import ./player { Player, down, left, pasted, right, tall, up }
@@ -7,12 +8,18 @@ import ./puzzle { Card }
 import ./shortlist { Shortlist }
 
 data Model {
+  role: Role,
   cards: List<Card>,
+  clues: List<Clue>,
   crossed_out: Set<(Int, Int)> = Set(),  // (column, value)
   starred: Set<Int> = Set(),
   codes: List<(Bool, List<Int>)> = [],  // (was it sent?, its objects)
   page: Int = 0,                        // the catalog, the shortlist, and then each code
   value_cursors: [Int; 2] = [0, 0],
+}
+
+fn Model.of(state: Desk) -> Model {
+  Model { role: state.game.role, cards: state.game.half.cards, clues: state.game.half.clues }
 }
 
 fn all_ids() -> List<Int> { List.filled_by(50, id => id) }
@@ -37,6 +44,37 @@ fn Model.toggle_stars(edit self, ids: [Int]) {
   }
 }
 
+fn Model.group(self, at: Int) -> List<Int> {
+  :shared_with(named) = @clues[at].condition else return []
+  column = @role.facets.find(named.facet) else panic("a holder sees their groups")
+  all_ids().filter(id => @cards[id].facts[column] == named.value)
+}
+
+fn label_of(holder: Role, at: Int) -> Text {
+  "{if holder is :archivist { "A" } else { "C" }}{at + 1}"
+}
+
+fn listed(names: [Text]) -> Text {
+  (rest, some(last)) = names.join(", ").cut_last(',') else return names.join("")
+  "{rest} and{last}"
+}
+
+// Tries every choice among the three group clues.
+fn Model.served(self, ids: [Int]) -> Text {
+  var names = Set<Text>()
+  for choice in 1..8 {
+    chosen = [1, 2, 3].filter(at => ((choice >> (at - 1)) & 1) == 1)
+    can_share =
+      chosen.all(at => not @clues[at].holds and @clues[at].facet == @clues[chosen[0]].facet)
+    together = Set.of(chosen.flat_map(at => @group(at))).keys().sorted()
+    if (chosen.size == 1 or can_share) and together == ids {
+      names.extend(chosen.map(at => label_of(@role, at)))
+    }
+  }
+
+  if names.is_empty() { "no clue" } else { listed(names.keys().sorted()) }
+}
+
 fn Model.open_code(edit self, entry: (Bool, List<Int>)) {
   @codes.push_unique(entry)
   @page = 2 + (@codes.find(entry) else panic("it was just added"))
@@ -53,6 +91,7 @@ type Step =
   | cross_out(Column, Value)
   | restore(Column)
   | star_group(Column, Value)
+  | star_clue(ClueId)
   | star_row(ObjectId)
   | star_what_is_left
   | clear
@@ -78,6 +117,10 @@ fn Model.play(edit self, step: Step, state: Desk) -> Text {
     :star_group(column, value) => {
       @toggle_stars(all_ids().filter(id => @cards[id].facts[column] == value))
       @visit(column, value, " ")
+    }
+    :star_clue(at) => {
+      @toggle_stars(@group(at))
+      "{at + 1}"
     }
     :star_row(choice) => {
       ids = @on_page()
@@ -134,7 +177,12 @@ fn expect_objects(model: Model, role: Role, frame: tui.Frame) {
     "{star}{id + 1} {name} {role.facets[0].value_name(first)} {role.facets[1].value_name(second)}"
   })
 
-  expect panel_lines(frame.text(), 0)[2..] == rows
+  var shown = panel_lines(frame.text(), 0)
+  if model.codes.get(model.page - 2) is some((true, _)) {
+    expect shown.pop() == "This list serves {model.served(ids)}."
+  }
+
+  expect shown[2..] == rows
 
   lines = frame.runs()
   for row, id in ids {
@@ -169,11 +217,27 @@ test "the objects, the filters and the turn on the screen agree with a plain mod
 ) {
   set_time_limit(120s)
   var ann = Player.new(role, "paper moon", tall)
-  var model = Model { cards: ann.state.game.half.cards }
+  var model = Model.of(ann.state)
   for step in steps.first_items(25) {
     frame = ann.frame_after(model.play(step, ann.state))
     expect_objects(model, role, frame)
     for column in 0..2 { expect_filter(model, role, frame.text(), column) }
     expect_status(model, ann.state, frame.text())
+  }
+}
+
+// Drawn keys seldom make a list that serves a clue.
+test "each mix of the clues' groups, and each one object off it, serves what the model says" {
+  state = Player.new(each(Role.all), "game {each(0..20)}").state
+  model = Model.of(state)
+  mixes: List<List<Int>> = [[1], [2], [3], [1, 2], [1, 3], [2, 3], [1, 2, 3]]
+  for mix in mixes {
+    members = mix.flat_map(at => model.group(at))
+    for odd_one in -1..50 {
+      list = Shortlist.matching(id => members.has(id) != (id == odd_one))
+      served = board.clues_served(state.game.half, list)
+      names = if served.is_empty() { "no clue" } else { clue.labels(model.role, served) }
+      expect names == model.served(all_ids().filter(id => list.has(id)))
+    }
   }
 }

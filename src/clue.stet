@@ -7,8 +7,18 @@ pub const clues_per_hand = 4
 // A clue's place among its holder's.
 pub type ClueId = Int where 0 <= it < clues_per_hand
 
+pub const clue_ids: List<ClueId> = [0, 1, 2, 3]
+
 // What both partners call a clue, from C1 to A4.
 pub fn label(holder: Role, id: ClueId) -> Text { "{holder.title[..1]}{id + 1}" }
+
+// As in "C1, C2 and C4".
+pub fn labels(holder: Role, ids: [ClueId]) -> Text { in_words(ids.map(id => label(holder, id))) }
+
+fn in_words(items: [Text]) -> Text {
+  if items.size < 2 { return items.join("") }
+  "{items[..items.size - 1].join(", ")} and {items[items.size - 1]}"
+}
 
 // All the objects that have one value, such as everything made of amber.
 pub data Group { facet: Facet, value: Value }

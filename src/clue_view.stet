@@ -1,15 +1,24 @@
 // The five rows under the catalog, which show either this side's clues or the board of the
 // partner's.
 import extra/term_ui as ui
-import ./clue
+import ./clue { clues_per_hand }
 import ./desk { Desk }
 import ./game { Game }
+import ./hints
 import ./styles
+
+const clue_keys: [Char; clues_per_hand] = ['1', '2', '3', '4']
 
 pub fn show(state: Desk) {
   ui.column(height: :fixed(5), padding: (1, 0), children: () => {
     if state.is_on_board { partner_clues(state.game) } else { own_clues(state.game) }
   })
+}
+
+pub fn handle_keys(edit state: Desk) {
+  for id, key in clue_keys {
+    if not state.is_on_board and ui.is_pressed(:char(key)) { state.toggle_clue_group(id) }
+  }
 }
 
 fn own_clues(current: Game) {
@@ -18,7 +27,10 @@ fn own_clues(current: Game) {
     style: styles.heading,
   )
   for id, held in current.half.clues {
-    ui.label(" {clue.label(current.role, id)} {held.sentence()}")
+    ui.row(() => {
+      ui.label(" {clue.label(current.role, id)} {held.sentence()}", width: :fill)
+      if held.condition is :shared_with(_) { hints.show([("{clue_keys[id]}", "★ its five")]) }
+    })
   }
 }
 

@@ -1,6 +1,7 @@
 // The clue card and the board, as two partners use them.
 import ./facts { Role }
-import ./player { Player, pasted }
+import ./player { Player, down, left, pasted }
+import ./shortlist { Shortlist }
 
 // The four rows of clues, with single spaces.
 fn clue_rows(screen: Str) -> List<Text> {
@@ -63,4 +64,33 @@ test "a card is no exchange, however often or late it's entered" {
   for side in [con, arc] {
     expect side.state.game.has_card() and side.state.game.exchanges.size == 1
   }
+}
+
+// The objects' numbers, as players see them.
+fn numbers(list: Shortlist) -> List<Int> { list.ids().map(id => id + 1) }
+
+fn list_of(wanted: [Int]) -> Shortlist { Shortlist.matching(id => wanted.has(id + 1)) }
+
+test "a clue's key shortlists its group whatever is crossed out, or takes it off" {
+  var con = Player.new(:conservator)
+  _ = con.press("{left}" + "x{down}".repeat(10) + "123")
+  expect numbers(con.state.shortlist) == [3, 8, 10, 12, 16, 19, 20, 38, 49]
+  _ = con.press("2")
+  expect numbers(con.state.shortlist) == [3, 10, 12, 38]
+  _ = con.press("3")
+  expect numbers(con.state.shortlist) == [3, 10, 12, 38, 49]
+}
+
+// A2 and A4 are about makers and A3 about materials. A3 and A4 both name the sunk objects.
+test "a sent list's page says which clues it serves, and the partner's page doesn't" {
+  (list, served) = each(
+    (list_of([3, 8, 26, 28, 38]), "A3 and A4"),
+    (list_of([3, 8, 26, 28, 38, 11, 30, 31, 39, 44]), "A2 and A4"),
+    (list_of([8, 26, 28, 38]), "no clue"),
+  )
+  var arc = Player.new(:archivist, "game 2"), con = Player.new(:conservator, "game 2")
+  arc.state.shortlist = list
+  sent = arc.send()
+  expect arc.press("").contains("This list serves {served}.")
+  expect not con.press(pasted(arc.clue_card()) + pasted(sent)).contains("serves")
 }

@@ -3,14 +3,13 @@
 part desk_proofs
 
 import unicode
+import ./board
+import ./clue { ClueId }
 import ./code { BadCode }
-import ./facts { Value, value_count }
+import ./facts { Column, Value, value_count }
 import ./game { Game, Refusal }
 import ./museum { ObjectId }
 import ./shortlist { Shortlist }
-
-// One of the two facets that this partner sees.
-pub type Column = Int where 0 <= it < 2
 
 pub type CrossedOut = [[Bool; value_count]; 2]
 
@@ -91,8 +90,11 @@ pub fn Desk.toggle_selected_object(edit self) {
 
 // A clue's group includes objects that the filter hides, so this ignores the filter.
 pub fn Desk.toggle_group(edit self, column: Column) {
-  group = Shortlist.matching(id => @game.half.cards[id].facts[column] == @selected_values[column])
-  @shortlist.toggle(group)
+  @shortlist.toggle(board.objects_with(@game.half, column, @selected_values[column]))
+}
+
+pub fn Desk.toggle_clue_group(edit self, id: ClueId) {
+  if board.group_of(@game.half, id) is some(group) { @shortlist.toggle(group) }
 }
 
 // Makes the shortlist exactly the objects on this page that pass the filter.

@@ -25,6 +25,20 @@ claim every facet: Facet {
   Role.conservator.sees(facet) == (facet is :material | :maker)
 }
 
+// One of the two facets that a partner sees.
+pub type Column = Int where 0 <= it < 2
+
+// Its place among the facets of the partner who sees it.
+pub fn Facet.column(self) -> Column {
+  if self is :material | :room { 0 } else { 1 }
+}
+
+claim every role: Role {
+  every facet: Facet {
+    if role.sees(facet) { role.facets[facet.column()] == facet }
+  }
+}
+
 pub const value_count = 10
 pub const family_count = 3
 

@@ -37,6 +37,14 @@ pub fn Shortlist.ids(self) -> List<ObjectId> {
   ids
 }
 
+pub fn Shortlist.has_all(self, objects: Shortlist) -> Bool {
+  (@bits & objects.bits) == objects.bits
+}
+
+pub fn Shortlist.union(self, other: Shortlist) -> Shortlist {
+  Shortlist { bits: @bits | other.bits }
+}
+
 // Adds these objects, or removes them if they're all here already.
 pub fn Shortlist.toggle(edit self, objects: Shortlist) {
   spec had_all = every id in 0..object_count {
@@ -47,11 +55,7 @@ pub fn Shortlist.toggle(edit self, objects: Shortlist) {
     @has(id) == if objects.has(id) { not had_all } else { old @has(id) }
   }
 
-  if (@bits & objects.bits) == objects.bits {
-    @bits &= ~objects.bits
-  } else {
-    @bits |= objects.bits
-  }
+  if @has_all(objects) { @bits &= ~objects.bits } else { @bits |= objects.bits }
 }
 
 test "a shortlist holds just what was put on it" (ids: List<ObjectId>) {

@@ -39,6 +39,7 @@ fn handle_keys(edit state: Desk) {
     true
   })
 
+  clue_view.handle_keys(edit state)
   if ui.is_pressed(:char('s')) { state.ask_to_send() }
   if ui.is_pressed(:char('e')) { state.dialog = :enter_code(CodeEntry {}) }
   if ui.is_pressed(:char('k')) { state.dialog = :clue_card }
