@@ -1,10 +1,18 @@
 // How a clue passes from its holder, who lists its group, to the partner, who checks it. All of
 // this is worked out from one half of the puzzle.
-import ./clue { Clue, ClueId, clue_ids }
-import ./facts { Column, Value }
+import ./clue { Clue, ClueId, clue_ids, clues_per_hand }
+import ./facts { Column, Value, family_of }
 import ./museum { ObjectId, object_count }
 import ./puzzle { Half }
 import ./shortlist { Shortlist }
+
+// An "It is…" clue is applied outright, and a group clue to the list of the exchange at a position.
+pub type Application = outright | to_list(Size)
+
+// How each of the partner's clues is applied, if it is.
+pub type Applied = [Application?; clues_per_hand]
+
+pub const nothing_applied: Applied = [none; clues_per_hand]
 
 pub fn objects_with(half: Half, column: Column, value: Value) -> Shortlist {
   Shortlist.matching(id => half.cards[id].facts[column] == value)
@@ -37,4 +45,21 @@ pub fn serves(half: Half, list: Shortlist, id: ClueId) -> Bool {
 
 pub fn clues_served(half: Half, list: Shortlist) -> List<ClueId> {
   clue_ids.filter(id => serves(half, list, id))
+}
+
+// Whether one of the partner's clues rules out a value of its facet, if `list` is taken for its
+// group.
+pub fn rules_out(half: Half, held: Clue, list: Shortlist, value: Value) -> Bool {
+  held.holds != match held.condition {
+    :in_family(family) => family_of(value) == family
+    :shared_with(_) => occurs_on(half, list, held.facet.column(), value)
+  }
+}
+
+fn occurs_on(half: Half, list: Shortlist, column: Column, value: Value) -> Bool {
+  for id in 0..object_count {
+    if list.has(id) and half.cards[id].facts[column] == value { return true }
+  }
+
+  false
 }

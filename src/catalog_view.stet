@@ -131,6 +131,7 @@ fn filter_panel(edit state: Desk, column: Column) {
 
 fn draw_filter(edit frame: tui.Frame, state: Desk, column: Column, has_focus: Bool) {
   facet = state.game.role.facets[column]
+  counts = state.tallies(column)
   var lines = List<Run>(), selected_line = 0
   for value in 0..value_count {
     if value == 0 or family_of(value) != family_of(value - 1) {
@@ -142,7 +143,7 @@ fn draw_filter(edit frame: tui.Frame, state: Desk, column: Column, has_focus: Bo
 
     is_selected = value == state.selected_values[column]
     if is_selected { selected_line = lines.size }
-    lines.push(value_line(state, column, value, has_focus and is_selected))
+    lines.push(value_line(state, column, value, counts[value], has_focus and is_selected))
   }
 
   // In a short window, scroll just enough to show the selection.
@@ -150,10 +151,9 @@ fn draw_filter(edit frame: tui.Frame, state: Desk, column: Column, has_focus: Bo
   for at, line in lines { frame.put(0, at - hidden, line.text, line.style) }
 }
 
-fn value_line(state: Desk, column: Column, value: Value, is_highlighted: Bool) -> Run {
+fn value_line(state: Desk, column: Column, value: Value, count: Size, is_highlighted: Bool) -> Run {
   name = state.game.role.facets[column].value_name(value)
-  is_out = state.crossed_out[column][value]
-  count = state.tally(column, value)
+  is_out = state.is_out(column, value)
   mark = if is_out { "✗" } else { " " }
   tally = if count == 0 { "·" } else { "{count}" }
   Run {

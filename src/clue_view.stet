@@ -17,7 +17,8 @@ pub fn show(state: Desk) {
 
 pub fn handle_keys(edit state: Desk) {
   for id, key in clue_keys {
-    if not state.is_on_board and ui.is_pressed(:char(key)) { state.toggle_clue_group(id) }
+    if not ui.is_pressed(:char(key)) { continue }
+    if state.is_on_board { state.use_partner_clue(id) } else { state.toggle_clue_group(id) }
   }
 }
 
@@ -41,5 +42,17 @@ fn partner_clues(current: Game) {
     ui.text(" You have no card yet. Your partner finds it with k, and you enter it with e.")
   }
 
-  for id, held in current.partner_clues { ui.label(" {clue.label(partner, id)} {held.sentence()}") }
+  for id, held in current.partner_clues {
+    ui.row(() => {
+      ui.label(" {clue.label(partner, id)} {held.sentence()}", width: :fill)
+      (action, status) = match current.applied[id] {
+        none => ("apply", "")
+        some(:outright) => ("undo ", "✓ applied")
+        some(:to_list(at)) => ("edit ", "✓ code {at + 1}")
+      }
+
+      hints.show([("{clue_keys[id]}", action)])
+      ui.label(status.pad_end(9), style: styles.good)
+    })
+  }
 }

@@ -1,6 +1,7 @@
 // The clue card and the board, as two partners use them.
-import ./facts { Role }
-import ./player { Player, down, left, pasted }
+import ./code
+import ./facts { Facet, Role }
+import ./player { Player, down, left, pasted, up }
 import ./shortlist { Shortlist }
 
 // The four rows of clues, with single spaces.
@@ -19,10 +20,10 @@ test "the partner's clues show once their card is entered, and either may still 
   card = con.clue_card()
   screen = arc.press(each("be{card}\r", pasted(" {card.lower_ascii().replace("-", "")}\n")))
   expect clue_rows(screen) == [
-    "C1 It is not remembered for a crime.",
-    "C2 Nothing made of brass has the same history.",
-    "C3 Nothing made by Hildreth has the same history.",
-    "C4 Nothing made of marble is in the same room.",
+    "C1 It is not remembered for a crime. 1 apply",
+    "C2 Nothing made of brass has the same history. 2 apply",
+    "C3 Nothing made by Hildreth has the same history. 3 apply",
+    "C4 Nothing made of marble is in the same room. 4 apply",
   ]
   for shown in [screen, con.press("")] {
     expect shown.contains("0 exchanges") and shown.contains("Either of you may begin")
@@ -93,4 +94,102 @@ test "a sent list's page says which clues it serves, and the partner's page does
   sent = arc.send()
   expect arc.press("").contains("This list serves {served}.")
   expect not con.press(pasted(arc.clue_card()) + pasted(sent)).contains("serves")
+}
+
+// The values of a facet that the filter doesn't cross out.
+fn remaining(screen: Str, facet: Facet) -> Text {
+  names = List.filled_by(10, value => facet.value_name(value))
+  names.filter(name => not screen.contains("✗ {name}")).join(" ")
+}
+
+fn Player.turn_to_catalog(edit self) -> Text {
+  while not @press("").contains("Catalog: ") { _ = @press("\t") }
+  @press("")
+}
+
+fn Player.receive(edit self, wanted: [Int]) {
+  _ = @press(pasted(code.encode(@state.game.seed, @state.game.role.partner(), list_of(wanted))))
+}
+
+fn archivist_with_card(words: Str) -> Player {
+  var con = Player.new(:conservator, words), arc = Player.new(:archivist, words)
+  _ = arc.press(pasted(con.clue_card()))
+  arc
+}
+
+test "two partners solve a puzzle on their boards" {
+  var con = Player.new(:conservator), arc = archivist_with_card("paper moon")
+  var screen = arc.press("1")
+  expect remaining(screen, :history) == "bartered pawned wagered buried mislaid scorched sunk"
+  expect screen.contains("35 of 50 left")
+  expect arc.press("2").contains("C2 needs a list from your partner")
+  screen = arc.press("\r" + pasted(con.clue_card()))
+  expect clue_rows(screen)[0].ends_with("✓ applied") and clue_rows(screen)[1].ends_with("2 apply")
+
+  _ = con.press("23")
+  _ = arc.press(pasted(con.send()) + "2\r3\r")
+  expect con.press("").contains("This list serves C2 and C3.")
+  screen = arc.turn_to_catalog()
+  expect remaining(screen, :history) == "scorched sunk" and screen.contains("10 of 50 left")
+  expect clue_rows(screen)[1..3].all(row => row.contains("✓ code 1"))
+  screen = arc.press("1")
+  expect remaining(screen, :history) == "stolen scorched sunk" and screen.contains("15 of 50 left")
+  expect arc.press("1").contains("10 of 50 left")
+
+  _ = arc.press("b234")
+  expect con.press(pasted(arc.send()) + "4").contains("Code 2, received: 15 objects")
+  expect arc.press("").contains("This list serves A2, A3 and A4.")
+  expect numbers(con.state.shortlist) == [7, 18, 24, 36, 45]
+  _ = arc.press(pasted(con.send()) + "b4\r")
+  expect con.press("").contains("This list serves C4.")
+  _ = arc.turn_to_catalog()
+  expect numbers(arc.state.shown()) == [1, 5, 25, 28, 32, 41]
+
+  _ = arc.press("a")
+  _ = con.press(pasted(arc.send()) + pasted(arc.clue_card()) + "12{up}\r3{up}\r4{up}\r")
+  expect arc.press("").contains("This list serves no clue.")
+  _ = con.turn_to_catalog()
+  expect numbers(con.state.shown()) == [14, 25, 34, 46, 47]
+  expect con.press("{down}ny").contains("You found it: 4 exchanges")
+}
+
+// C4 is "Something made by Marchetti has the same history".
+test "a wrong list is taken at its word, and choosing another replaces it" {
+  var arc = archivist_with_card("blue heron")
+  expect arc.press("1e2323A-2A322-WTVQ9\r").contains("5 objects, 2 ruled out")
+  expect numbers(arc.state.shown()) == [6, 16, 24, 34, 36]
+  expect remaining(arc.press("4\r"), :history) == "stolen bartered wagered sunk"
+  expect arc.state.dialog is none
+
+  _ = arc.press(" ")
+  _ = arc.send()
+  arc.receive([2, 15, 22, 32, 46])
+  offer = arc.press("4")
+  expect offer.contains("Code 1, 5 objects: 6, 16, 24, 34, 36") and not offer.contains("Code 2")
+  expect offer.contains("Code 3, 5 objects: 2, 15, 22, 32, 46")
+  expect clue_rows(arc.press("{down}\x1b"))[3].contains("✓ code 1")
+  expect clue_rows(arc.press("4{down}\r"))[3].contains("✓ code 3")
+
+  screen = arc.turn_to_catalog()
+  expect remaining(screen, :history) == "smuggled bartered buried mislaid sunk"
+  expect screen.contains("18 of 50 left") and screen.contains("3 exchanges")
+  expect not arc.press("4u").contains("✓ code")
+}
+
+test "any of a great many lists can be chosen" {
+  var arc = archivist_with_card("paper moon")
+  for number in 1..=30 { arc.receive([number]) }
+  offer = arc.press("2")
+  expect offer.contains("Code 30, 1 object: 30") and offer.contains("Enter apply")
+  expect clue_rows(arc.press("{up.repeat(29)}\r"))[1].ends_with("✓ code 1")
+}
+
+test "the longest clue fits on both screens" {
+  longest = "Something kept in the Orangery is of the same material."
+  var con = Player.new(:conservator, "game 207"), arc = Player.new(:archivist, "game 207")
+  expect arc.press("").contains(longest)
+  expect con.press(pasted(arc.clue_card())).contains(longest)
+  for number in 1..=10 { con.receive([number]) }
+  screen = con.press("2\r3\r4\r")
+  expect screen.contains(longest) and screen.count("✓ code 10") == 3
 }

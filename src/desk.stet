@@ -4,7 +4,7 @@ part desk_proofs
 
 import unicode
 import ./board
-import ./clue { ClueId }
+import ./clue { ClueId, clue_ids }
 import ./code { BadCode }
 import ./facts { Column, Value, value_count }
 import ./game { Game, Refusal }
@@ -17,11 +17,20 @@ pub type Page = catalog | shortlist | exchange(Size)
 
 pub data CodeEntry { typed: Text = "", problem: Text = "" }
 
-pub type Dialog = notice(Text) | send | clue_card | enter_code(CodeEntry) | name(ObjectId)
+// `row` counts among the lists that were received.
+pub data ListChoice { id: ClueId, row: Size }
+
+pub type Dialog =
+  | notice(Text)
+  | send
+  | clue_card
+  | enter_code(CodeEntry)
+  | choose_list(ListChoice)
+  | name(ObjectId)
 
 pub data Desk {
   game: Game,
-  crossed_out: CrossedOut = [[false; value_count]; 2],
+  crossed_out: CrossedOut = [[false; value_count]; 2],  // the player's own marks
   shortlist: Shortlist = Shortlist {},
   page: Page = :catalog,
   selected_row: Size = 0,
@@ -31,9 +40,13 @@ pub data Desk {
   is_reading_help: Bool = false,
 }
 
+pub fn Desk.is_out(self, column: Column, value: Value) -> Bool {
+  @crossed_out[column][value] or clue_ids.any(id => @game.rules_out(id, column, value))
+}
+
 pub fn Desk.passes_filter(self, id: ObjectId) -> Bool {
   [first, second] = @game.half.cards[id].facts
-  not @crossed_out[0][first] and not @crossed_out[1][second]
+  not @is_out(0, first) and not @is_out(1, second)
 }
 
 // The filter hides objects only in the catalog. A shortlist is always shown whole, since a clue may
@@ -57,9 +70,11 @@ pub fn Desk.code_on_page(self) -> Text? {
 
 pub fn Desk.selected_object(self) -> ObjectId? { @shown().ids().get(@selected_row) }
 
-// How many of the objects on this page have the value.
-pub fn Desk.tally(self, column: Column, value: Value) -> Size {
-  @shown().ids().count(id => @game.half.cards[id].facts[column] == value)
+// How many of the objects on this page have each value.
+pub fn Desk.tallies(self, column: Column) -> [Size; value_count] {
+  var counts: [Size; value_count] = [0; value_count]
+  for id in @shown().ids() { counts[@game.half.cards[id].facts[column]] += 1 }
+  counts
 }
 
 pub fn Desk.pages(self) -> List<Page> {
@@ -95,6 +110,30 @@ pub fn Desk.toggle_group(edit self, column: Column) {
 
 pub fn Desk.toggle_clue_group(edit self, id: ClueId) {
   if board.group_of(@game.half, id) is some(group) { @shortlist.toggle(group) }
+}
+
+// Applies an "It is…" clue or undoes it. For a group clue, it asks which list to use.
+pub fn Desk.use_partner_clue(edit self, id: ClueId) {
+  held = @game.partner_clues.get(id) else return
+  if held.condition is :shared_with(_) {
+    @ask_for_list(id)
+  } else if @game.applied[id] is none {
+    @game.apply(id, :outright)
+  } else {
+    @game.undo(id)
+  }
+}
+
+fn Desk.ask_for_list(edit self, id: ClueId) {
+  received = @game.received()
+  latest = Size.of(received.size - 1) else {
+    name = clue.label(@game.role.partner(), id)
+    @dialog = :notice("{name} needs a list from your partner, and none has come.")
+    return
+  }
+
+  in_use = received.find_where(at => @game.applied[id] == :to_list(at))
+  @dialog = :choose_list(ListChoice { id, row: in_use else latest })
 }
 
 // Makes the shortlist exactly the objects on this page that pass the filter.

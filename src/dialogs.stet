@@ -1,9 +1,12 @@
 // The dialogs that open over the game's screen.
 import extra/term_ui as ui
-import ./desk { CodeEntry, Desk }
+import ./clue
+import ./desk { CodeEntry, Desk, ListChoice }
 import ./hints
 import ./museum { ObjectId }
 import ./styles
+
+const max_list_rows = 6  // Any more lists scroll.
 
 pub fn show(edit state: Desk) {
   dialog = state.dialog else return
@@ -12,6 +15,7 @@ pub fn show(edit state: Desk) {
     :send => confirm_send(edit state)
     :clue_card => clue_card(edit state)
     :enter_code(entry) => enter_code(edit state, entry)
+    :choose_list(choice) => choose_list(edit state, choice)
     :name(id) => confirm_name(edit state, id)
   }
 }
@@ -56,6 +60,46 @@ fn enter_code(edit state: Desk, take entry: CodeEntry) {
     if is_submitted { state.enter_code(entry.typed) }
     if ui.is_pressed(:escape) { state.dialog = none }
   })
+}
+
+// Every list is offered alike, so that nothing hints at the right one.
+fn choose_list(edit state: Desk, choice: ListChoice) {
+  id = choice.id
+  received = state.game.received()
+  title = "Choose the list for {clue.label(state.game.role.partner(), id)}"
+  ui.dialog("choose list", title, width: :fixed(60), gap: 1, () => {
+    ui.text(state.game.partner_clues[id].sentence(), style: styles.heading)
+    row = ui.list(
+      "lists",
+      received.size,
+      choice.row,
+      height: :fixed(min(received.size, max_list_rows)),
+      item: at => ui.label(list_summary(state, received[at])),
+    )
+    if state.game.applied[id] is none {
+      hints.show([("↑↓", "list"), ("Enter", "apply"), ("Esc", "back")])
+    } else {
+      hints.show([("↑↓", "list"), ("Enter", "apply"), ("u", "undo the clue"), ("Esc", "back")])
+    }
+
+    state.dialog = :choose_list(ListChoice { id, row })
+    if ui.is_pressed(:enter) {
+      state.game.apply(id, :to_list(received[row]))
+      state.dialog = none
+    }
+
+    if ui.is_pressed(:char('u')) {
+      state.game.undo(id)
+      state.dialog = none
+    }
+
+    if ui.is_pressed(:escape) { state.dialog = none }
+  })
+}
+
+fn list_summary(state: Desk, at: Size) -> Text {
+  numbers = state.game.exchanges[at].list.ids().map(id => "{id + 1}")
+  "Code {at + 1}, {numbers.size.with_noun("object", "objects")}: {numbers.join(", ")}"
 }
 
 // This can't be undone, so it takes a key that nobody presses by habit.

@@ -2,9 +2,10 @@
 // puzzle is private to this module, so the screen can't show more than this partner's half.
 part game_proofs
 
-import ./clue { Clue }
+import ./board { Application, Applied }
+import ./clue { Clue, ClueId, clues_per_hand }
 import ./code
-import ./facts { Role }
+import ./facts { Column, Role, Value }
 import ./museum { ObjectId }
 import ./puzzle { Half, Puzzle, Verdict }
 import ./seed { Seed }
@@ -25,12 +26,16 @@ pub type Game {
   pub readonly exchanges: List<Exchange> = [],
   pub readonly named: ObjectId? = none,
   pub readonly partner_clues: List<Clue> = [],  // empty until the partner's card is entered
+  pub readonly applied: Applied = board.nothing_applied,
   puzzle: Puzzle,
 }
   // The screen is drawn from this side's half of the puzzle, and never the partner's.
   claim @half == @puzzle.half(@role)
   // A card shows exactly the partner's clues.
   claim @partner_clues.is_empty() or @partner_clues == @puzzle.half(@role.partner()).clues
+  // A clue is applied only once it's on the board, and a group clue only to a list that was
+  // received.
+  claim is_fair_board(@applied, @partner_clues, @exchanges, @role)
   // No code is counted twice.
   claim every exchange in @exchanges { @exchanges.count(other => other == exchange) == 1 }
   // You never send twice in a row.
@@ -46,11 +51,30 @@ pub spec fn is_fair_history(exchanges: [Exchange], role: Role) -> Bool {
     }
 }
 
+pub spec fn is_fair_board(
+  applied: Applied,
+  clues: [Clue],
+  exchanges: [Exchange],
+  role: Role,
+) -> Bool {
+  every id in 0..clues_per_hand {
+    match applied[id] {
+      none => true
+      some(:outright) => id < clues.size and clues[id].condition is :in_family(_)
+      some(:to_list(at)) => id < clues.size
+        and clues[id].condition is :shared_with(_)
+        and at < exchanges.size
+        and exchanges[at].sender != role
+    }
+  }
+}
+
 pub fn Game.new(take chosen: Seed, role: Role) -> Game {
   // The puzzle depends on the seed alone, so both sides have the same one.
   claim result.puzzle == Puzzle.from_seed(chosen)
   claim result.seed == chosen and result.role == role
   claim result.exchanges.is_empty() and result.named is none and not result.has_card()
+  claim result.applied == board.nothing_applied
 
   drawn = Puzzle.from_seed(chosen)
   Game { seed: chosen, role, half: drawn.half(role), puzzle: drawn }
@@ -91,6 +115,44 @@ pub fn Game.receive_card(edit self, typed: Str) -> Bool {
 
 pub fn Game.record_card(edit self) { @partner_clues = @puzzle.half(@role.partner()).clues }
 
+// The positions of the exchanges that the partner sent.
+pub fn Game.received(self) -> List<Size> {
+  var positions = List<Size>()
+  for at, exchange in @exchanges {
+    if exchange.sender != @role { positions.push(at) }
+  }
+
+  positions
+}
+
+// Any list that was received will do, since refusing a wrong one would give away the partner's
+// facts.
+pub fn Game.can_apply(self, id: ClueId, how: Application) -> Bool {
+  held = @partner_clues.get(id) else return false
+  match how {
+    :outright => held.condition is :in_family(_)
+    :to_list(at) =>
+      held.condition is :shared_with(_) and @exchanges.get(at)?.sender == @role.partner()
+  }
+}
+
+// Applying and undoing are free, on anyone's turn.
+pub fn Game.apply(edit self, id: ClueId, how: Application) {
+  require @can_apply(id, how)
+
+  @applied[id] = how
+}
+
+pub fn Game.undo(edit self, id: ClueId) { @applied[id] = none }
+
+// Whether one of the partner's clues is applied, and rules this value out.
+pub fn Game.rules_out(self, id: ClueId, column: Column, value: Value) -> Bool {
+  how = @applied[id] else return false
+  list = if how is :to_list(at) { @exchanges[at].list } else { Shortlist {} }
+  held = @partner_clues[id]
+  held.facet.column() == column and board.rules_out(@half, held, list, value)
+}
+
 // `after` is `before` with the exchange counted once, and nothing else changed.
 pub spec fn counts_once(before: Game, after: Game, exchange: Exchange) -> Bool {
   (if before.exchanges.has(exchange) {
@@ -104,6 +166,7 @@ pub spec fn counts_once(before: Game, after: Game, exchange: Exchange) -> Bool {
     and after.puzzle == before.puzzle
     and after.half == before.half
     and after.partner_clues == before.partner_clues
+    and after.applied == before.applied
 }
 
 // The same list would get the same code, which the partner's side doesn't count again. So it

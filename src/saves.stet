@@ -3,6 +3,8 @@ import codec
 import io
 import json { Json }
 import settings
+import ./board { Applied }
+import ./clue { clues_per_hand }
 import ./desk { CrossedOut, Desk }
 import ./game { Exchange, Game }
 import ./museum { ObjectId }
@@ -16,6 +18,7 @@ pub data Progress {
   shortlist: Shortlist,
   crossed_out: CrossedOut,
   has_card: Bool = false,
+  applied: Applied = board.nothing_applied,
 }
 
 Progress is Json { is_saved = true }
@@ -30,6 +33,7 @@ pub fn Progress.at(state: Desk) -> Progress {
     shortlist: state.shortlist,
     crossed_out: state.crossed_out,
     has_card: state.game.has_card(),
+    applied: state.game.applied,
   }
 }
 
@@ -58,6 +62,12 @@ fn Progress.resume(self, take fresh: Game) -> Desk {
   }
 
   if @has_card { fresh.record_card() }
+  for id, application in @applied {
+    how = application else continue
+    if not fresh.can_apply(id, how) { fail Damaged {} }
+    fresh.apply(id, how)
+  }
+
   if @named is some(id) { fresh.name_object(id) }
 
   var state = Desk { game: fresh, shortlist: @shortlist, crossed_out: @crossed_out }
@@ -86,7 +96,7 @@ fn read_game(contents: [u8], fresh: Game) -> Desk {
   progress.resume(fresh)
 }
 
-// Whatever is saved is accepted again, and gives the same codes, card, answer, shortlist and
+// Whatever is saved is accepted again, and gives the same codes, board, answer, shortlist and
 // filters.
 pub fn resumes_as_left(left: Desk, fresh: Game) -> Bool {
   claim succeeds and result
@@ -102,6 +112,7 @@ pub fn resumes_as_left(left: Desk, fresh: Game) -> Bool {
     and resumed.game.exchanges == left.game.exchanges
     and resumed.game.named == left.game.named
     and resumed.game.has_card() == left.game.has_card()
+    and resumed.game.applied == left.game.applied
     and resumed.shortlist == left.shortlist
     and resumed.crossed_out == left.crossed_out
 }

@@ -6,9 +6,10 @@ import server/scenarios {
   HostProcess, becomes_true, main_host, read_file, start_command, write_file,
 }
 import ./main as program
+import ./clue { ClueId }
 import ./code
 import ./facts { Role }
-import ./player { Player, code_on, down, left, pasted, right, tall }
+import ./player { Player, code_on, down, left, pasted, right, tall, up }
 
 const save_path = "/home/ann/.local/state/half-a-catalog/9e78b43ea00edcac-archivist.json"
 
@@ -81,6 +82,27 @@ test "a damaged file is reported and left alone" with scenarios {
   })
 }
 
+// Code 1 was received, and code 2 was sent.
+test "a file with a board that no play could give is damaged" with scenarios {
+  (board_fields, is_damaged) = each(
+    (`"has_card":true,"applied":["outright",{"to_list":0},null,null]`, false),
+    (`"has_card":false,"applied":["outright",null,null,null]`, true),
+    (`"has_card":true,"applied":[{"to_list":0},null,null,null]`, true),
+    (`"has_card":true,"applied":[null,"outright",null,null]`, true),
+    (`"has_card":true,"applied":[null,{"to_list":1},null,null]`, true),
+    (`"has_card":true,"applied":[null,{"to_list":2},null,null]`, true),
+  )
+  on_machine(() => {
+    write_file(save_path, earlier_save.utf8_lossy().replace(`"named"`, board_fields + `,"named"`))
+    ann = start("moon archivist")
+    if is_damaged {
+      expect_failure(ann, "the saved game is damaged")
+    } else {
+      press(ann, "b", "✓ code 1")
+    }
+  })
+}
+
 fn set_free_bytes(count: Int) {
   main_host().edit_disk(disk => { disk.free_bytes = count })
 }
@@ -135,6 +157,10 @@ test "a file that an earlier build saved still opens" with scenarios {
     for shown in ["★ 2  1← [2→]", "2 exchanges", "✗ Belfry", "✗ sunk", "9 ruled out"] {
       expect screen_of(ann).contains(shown)
     }
+
+    press(ann, "b", "You have no card yet")
+    press(ann, "\t", "Waiting for your partner's code")
+    press(ann, "{right}{down}x{right}{up}x", "50 of 50 left")
   })
 }
 
@@ -203,12 +229,15 @@ type Move =
   | send
   | receive(Shortlist)
   | enter_card
+  | use_clue(ClueId)
+  | undo_group_clue
 
 type Visit { moves: List<Move>, way_out: Way } where moves.size <= 6
 type Visits = List<Visit> where it.size <= 3
 
 // Each move starts and ends among the objects, with no dialog open.
 fn keys_for(move: Move, current: Game) -> Text {
+  card = pasted(code.encode_card(current.seed, current.role.partner()))
   match move {
     :cross_out(is_first, steps) => {
       (there, back) = if is_first { (right, left) } else { (left, right) }
@@ -219,7 +248,9 @@ fn keys_for(move: Move, current: Game) -> Text {
     :clear => "c"
     :send => "s\r"
     :receive(list) => pasted(code.encode(current.seed, current.role.partner(), list))
-    :enter_card => pasted(code.encode_card(current.seed, current.role.partner()))
+    :enter_card => card
+    :use_clue(id) => "{card}{id + 1}\r"
+    :undo_group_clue => "{card}2u\r"
   }
 }
 
@@ -307,6 +338,19 @@ test "each kind of move is saved without waiting for another" with scenarios {
     :send,
     :receive(Shortlist { bits: 6 }),
     :enter_card,
+    :use_clue(0),
   )
   expect_each_visit_resumes(:archivist, [Visit { moves: [move], way_out: :power_cut }], :power_cut)
+}
+
+test "applying a group clue and undoing it are each saved at once" with scenarios {
+  moves: List<Move> = [
+    :receive(Shortlist { bits: 6 }),
+    :use_clue(1),
+    :receive(Shortlist { bits: 9 }),
+    :use_clue(2),
+    :undo_group_clue,
+  ]
+  visit = Visit { moves: moves[..each(2, 4, 5)], way_out: :power_cut }
+  expect_each_visit_resumes(:archivist, [visit], :power_cut)
 }
