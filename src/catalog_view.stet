@@ -22,7 +22,9 @@ pub fn show(edit state: Desk) {
   if ui.is_pressed(:right) { move_focus(1) }
 }
 
-pub fn is_on_filter() -> Bool { panel_names[1..].any(name => ui.has_focus(name)) }
+pub fn focused_filter() -> Column? {
+  Column.of(try panel_names[1..].find_where(name => ui.has_focus(name)))
+}
 
 fn move_focus(step: Int) {
   at = panel_names.find_where(name => ui.has_focus(name)) else return

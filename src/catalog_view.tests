@@ -3,6 +3,7 @@
 import ./clue { Clue, ClueId }
 import ./code
 import ./facts { Role }
+import ./game { Game }
 import ./player { Player, down, left, pasted, right, tall, up }
 import ./puzzle { Card }
 import ./shortlist { Shortlist }
@@ -11,6 +12,10 @@ data Model {
   role: Role,
   cards: List<Card>,
   clues: List<Clue>,
+  partner_clues: List<Clue>,
+  // for each applied clue, the position of its code if it needs one
+  applied: Map<Int, Int> = Map(),
+  is_on_board: Bool = false,
   crossed_out: Set<(Int, Int)> = Set(),  // (column, value)
   starred: Set<Int> = Set(),
   codes: List<(Bool, List<Int>)> = [],  // (was it sent?, its objects)
@@ -19,13 +24,42 @@ data Model {
 }
 
 fn Model.of(state: Desk) -> Model {
-  Model { role: state.game.role, cards: state.game.half.cards, clues: state.game.half.clues }
+  Model {
+    role: state.game.role,
+    cards: state.game.half.cards,
+    clues: state.game.half.clues,
+    partner_clues: Game.new(state.game.seed, state.game.role.partner()).half.clues,
+  }
 }
 
 fn all_ids() -> List<Int> { List.filled_by(50, id => id) }
 
+fn Model.clues_against(self, column: Int, value: Int) -> List<Text> {
+  var names = List<Text>()
+  for at, code_at in @applied {
+    held = @partner_clues[at]
+    is_named = match held.condition {
+      :in_family(family) => min(value / 3, 2) == family
+      :shared_with(_) => @codes[code_at].1.any(id => @cards[id].facts[column] == value)
+    }
+
+    is_against = if held.holds { not is_named } else { is_named }
+    if held.facet == @role.facets[column] and is_against {
+      names.push(label_of(@role.partner(), at))
+    }
+  }
+
+  names.sorted()
+}
+
+fn Model.reasons(self, column: Int, value: Int) -> List<Text> {
+  var names = @clues_against(column, value)
+  if @crossed_out.has((column, value)) { names.push("your mark") }
+  names
+}
+
 fn Model.is_ruled_out(self, id: Int) -> Bool {
-  [0, 1].any(column => @crossed_out.has((column, @cards[id].facts[column])))
+  [0, 1].any(column => not @reasons(column, @cards[id].facts[column]).is_empty())
 }
 
 fn Model.on_page(self) -> List<Int> {
@@ -87,6 +121,13 @@ fn Model.visit(edit self, column: Column, value: Value, key: Str) -> Text {
   if column == 0 { "{right}{arrows}{key}{left}" } else { "{left}{arrows}{key}{right}" }
 }
 
+// The second has a "Something" clue, and the third names a group twice.
+table Words | text: Str {
+  moon      | "paper moon"
+  heron     | "blue heron"
+  game      | "game 2"
+}
+
 type Step =
   | cross_out(Column, Value)
   | restore(Column)
@@ -99,11 +140,14 @@ type Step =
   | previous_page
   | send
   | receive(Shortlist)
+  | apply(ClueId, u8)
+  | undo(ClueId)
 
 // Takes the step in the model, and returns the keys for it.
 fn Model.play(edit self, step: Step, state: Desk) -> Text {
   match step {
     :cross_out(column, value) => {
+      if not @clues_against(column, value).is_empty() { return @visit(column, value, "x\r") }
       if not @crossed_out.add((column, value)) {
         @crossed_out.retain(out => out != (column, value))
       }
@@ -120,7 +164,7 @@ fn Model.play(edit self, step: Step, state: Desk) -> Text {
     }
     :star_clue(at) => {
       @toggle_stars(@group(at))
-      "{at + 1}"
+      if replace(edit @is_on_board, false) { "b{at + 1}" } else { "{at + 1}" }
     }
     :star_row(choice) => {
       ids = @on_page()
@@ -158,7 +202,32 @@ fn Model.play(edit self, step: Step, state: Desk) -> Text {
       @open_code((false, all_ids().filter(id => list.has(id))))
       pasted(code.encode(state.game.seed, state.game.role.partner(), list))
     }
+    :apply(at, choice) => @enter_card(state) + @apply(at, choice)
+    :undo(at) => {
+      keys = if @applied.swap_remove(at) is none { "" } else if at == 0 { "1" } else { "{at + 1}u" }
+      @enter_card(state) + keys
+    }
   }
+}
+
+fn Model.enter_card(edit self, state: Desk) -> Text {
+  @is_on_board = true
+  pasted(code.encode_card(state.game.seed, @role.partner()))
+}
+
+fn Model.apply(edit self, at: ClueId, choice: u8) -> Text {
+  if at == 0 {
+    keys = if @applied.has(0) { "" } else { "1" }
+    @applied[0] = 0
+    return keys
+  }
+
+  received =
+    List.filled_by(@codes.size, code_at => code_at).filter(code_at => not @codes[code_at].0)
+  if received.is_empty() { return "{at + 1}\r" }
+  row = Int(choice) % received.size
+  @applied[at] = received[row]
+  "{at + 1}\x1b[H{down.repeat(row)}\r"
 }
 
 // The words of each line in a panel that has any. The panels are numbered from the left.
@@ -192,9 +261,10 @@ fn expect_objects(model: Model, role: Role, frame: tui.Frame) {
 
 fn expect_filter(model: Model, role: Role, screen: Str, column: Column) {
   lines = panel_lines(screen, column + 1)
+  ids = model.on_page()
   for value in 0..10 {
-    mark = if model.crossed_out.has((column, value)) { "✗ " } else { "" }
-    count = model.on_page().count(id => model.cards[id].facts[column] == value)
+    mark = if model.reasons(column, value).is_empty() { "" } else { "✗ " }
+    count = ids.count(id => model.cards[id].facts[column] == value)
     tally = if count == 0 { "·" } else { "{count}" }
     expect lines.has("{mark}{role.facets[column].value_name(value)} {tally}")
   }
@@ -211,18 +281,45 @@ fn expect_status(model: Model, state: Desk, screen: Str) {
   }
 }
 
-test "the objects, the filters and the turn on the screen agree with a plain model" (
+fn expect_board(model: Model, screen: Str) {
+  expect screen.contains("Board: ") == model.is_on_board
+  if not model.is_on_board { return }
+
+  for at, held in model.partner_clues {
+    row = screen.lines()[tall - 7 + at]
+    expect row.starts_with("  {label_of(model.role.partner(), at)} {held.sentence()}")
+    expect row.trim().ends_with(match model.applied.get(at) {
+      none => "apply"
+      some(code_at) => if at == 0 { "✓ applied" } else { "✓ code {code_at + 1}" }
+    })
+  }
+}
+
+fn expect_reasons(edit model: Model, edit who: Player, column: Column, value: Value) {
+  (there, some(back)) = model.visit(column, value, "|").cut('|') else panic("it has that key")
+  shown = who.press(there).lines()[tall - 8].cut_text(" is out: ").1 else ""
+  expect shown.trim() == model.reasons(column, value).join(", ")
+  _ = who.press(back)
+}
+
+test "the objects, the filters, the board and the turn on the screen agree with a plain model" (
   role: Role,
   steps: List<Step>,
+  words: Words,
 ) {
   set_time_limit(120s)
-  var ann = Player.new(role, "paper moon", tall)
+  var ann = Player.new(role, words.text, tall)
   var model = Model.of(ann.state)
   for step in steps.first_items(25) {
     frame = ann.frame_after(model.play(step, ann.state))
     expect_objects(model, role, frame)
     for column in 0..2 { expect_filter(model, role, frame.text(), column) }
     expect_status(model, ann.state, frame.text())
+    expect_board(model, frame.text())
+  }
+
+  for column in 0..2 {
+    for value in 0..10 { expect_reasons(edit model, edit ann, column, value) }
   }
 }
 

@@ -1,7 +1,7 @@
 // The clue card and the board, as two partners use them.
 import ./code
 import ./facts { Facet, Role }
-import ./player { Player, down, left, pasted, up }
+import ./player { Player, down, left, pasted, right, up }
 import ./shortlist { Shortlist }
 
 // The four rows of clues, with single spaces.
@@ -102,6 +102,8 @@ fn remaining(screen: Str, facet: Facet) -> Text {
   names.filter(name => not screen.contains("✗ {name}")).join(" ")
 }
 
+fn reasons_on(screen: Str) -> Text { screen.lines()[16][34..].trim() }
+
 fn Player.turn_to_catalog(edit self) -> Text {
   while not @press("").contains("Catalog: ") { _ = @press("\t") }
   @press("")
@@ -132,7 +134,8 @@ test "two partners solve a puzzle on their boards" {
   screen = arc.turn_to_catalog()
   expect remaining(screen, :history) == "scorched sunk" and screen.contains("10 of 50 left")
   expect clue_rows(screen)[1..3].all(row => row.contains("✓ code 1"))
-  screen = arc.press("1")
+  expect reasons_on(arc.press(left)) == "ransomed is out: C1, C2, C3"
+  screen = arc.press("{right}1")
   expect remaining(screen, :history) == "stolen scorched sunk" and screen.contains("15 of 50 left")
   expect arc.press("1").contains("10 of 50 left")
 
@@ -192,4 +195,34 @@ test "the longest clue fits on both screens" {
   for number in 1..=10 { con.receive([number]) }
   screen = con.press("2\r3\r4\r")
   expect screen.contains(longest) and screen.count("✓ code 10") == 3
+}
+
+// No. 2 is shortlisted, stolen and sunk are marked by hand, and C1 rules out the crimes. The cursor
+// is on smuggled.
+fn archivist_with_marks() -> Player {
+  var con = Player.new(:conservator), arc = Player.new(:archivist)
+  _ = arc.press("{down} {left}{up}x{down.repeat(3)}x{up}")
+  expect arc.press(pasted(con.clue_card()) + "1").contains("30 of 50 left")
+  arc
+}
+
+test "x on a value that a clue rules out changes nothing, and names the clue" {
+  (keys, reasons) = each(("", "smuggled is out: C1"), (down, "stolen is out: C1, your mark"))
+  var arc = archivist_with_marks()
+  expect reasons_on(arc.press(keys)) == reasons
+
+  before = copy arc.state
+  expect arc.press("x").contains("by C1.")
+  expect arc.press("\r").contains("30 of 50 left") and arc.state == before
+}
+
+test "undoing a clue leaves your marks, and r leaves the clues" {
+  (keys, crimes_and_deals, mishaps, count) = each(
+    ("1", "ransomed smuggled bartered pawned wagered", "buried mislaid scorched", 40),
+    ("r", "bartered pawned wagered", "buried mislaid scorched sunk", 35),
+  )
+  var arc = archivist_with_marks()
+  screen = arc.press(keys)
+  expect remaining(screen, :history) == "{crimes_and_deals} {mishaps}"
+  expect screen.contains("{count} of 50 left")
 }

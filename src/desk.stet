@@ -44,6 +44,10 @@ pub fn Desk.is_out(self, column: Column, value: Value) -> Bool {
   @crossed_out[column][value] or clue_ids.any(id => @game.rules_out(id, column, value))
 }
 
+pub fn Desk.clues_against(self, column: Column, value: Value) -> List<ClueId> {
+  clue_ids.filter(id => @game.rules_out(id, column, value))
+}
+
 pub fn Desk.passes_filter(self, id: ObjectId) -> Bool {
   [first, second] = @game.half.cards[id].facts
   not @is_out(0, first) and not @is_out(1, second)
@@ -92,8 +96,17 @@ pub fn Desk.turn_page(edit self, step: Int) {
 }
 
 pub fn Desk.toggle_crossed_out(edit self, column: Column) {
-  edit is_out = @crossed_out[column][@selected_values[column]]
-  is_out = not is_out
+  value = @selected_values[column]
+  against = @clues_against(column, value)
+  if against.is_empty() {
+    @crossed_out[column][value] = not @crossed_out[column][value]
+    return
+  }
+
+  name = @game.role.facets[column].value_name(value)
+  names = clue.labels(@game.role.partner(), against)
+  @dialog =
+    :notice("{name} is ruled out by {names}.\nx changes only your marks. Undo a clue on the board.")
 }
 
 pub fn Desk.reset_filter(edit self, column: Column) { @crossed_out[column] = [false; value_count] }

@@ -84,13 +84,13 @@ fn whose_turn(current: Game) -> Text {
 }
 
 fn key_hints(state: Desk) {
-  if catalog_view.is_on_filter() {
+  if catalog_view.focused_filter() is not none {
     hints.show([
       ("←↑↓→", "move"),
       ("Tab", "page"),
       ("Space", "★ all five"),
-      ("x", "cross out"),
-      ("r", "restore all"),
+      ("x", "your mark"),
+      ("r", "clear marks"),
     ])
   } else {
     hints.show([
