@@ -104,6 +104,15 @@ fn remaining(screen: Str, facet: Facet) -> Text {
 
 fn reasons_on(screen: Str) -> Text { screen.lines()[16][34..].trim() }
 
+// The lines between the naming dialog's question and its last sentence.
+fn warnings_on(screen: Str) -> List<Text> {
+  (_, some(rest)) = screen.cut_text("Is it No. ") else panic("no question on {screen}")
+  lines = rest.cut_text("Right or wrong").0.lines()
+  lines[1..lines.size - 1]
+    .map(line => "{line.replace("│", "|").split('|').list()[2].trim()}")
+    .filter(line => not line.is_empty())
+}
+
 fn Player.turn_to_catalog(edit self) -> Text {
   while not @press("").contains("Catalog: ") { _ = @press("\t") }
   @press("")
@@ -153,7 +162,10 @@ test "two partners solve a puzzle on their boards" {
   expect arc.press("").contains("This list serves no clue.")
   _ = con.turn_to_catalog()
   expect numbers(con.state.shown()) == [14, 25, 34, 46, 47]
-  expect con.press("{down}ny").contains("You found it: 4 exchanges")
+  expect warnings_on(con.press("\x1b[Zn")) == ["A1, A2, A3 and A4 rule it out."]
+  screen = con.press("n{down}{down}n")
+  expect screen.contains("Is it No. 25,") and warnings_on(screen).is_empty()
+  expect con.press("y").contains("You found it: 4 exchanges")
 }
 
 // C4 is "Something made by Marchetti has the same history".
@@ -225,4 +237,24 @@ test "undoing a clue leaves your marks, and r leaves the clues" {
   screen = arc.press(keys)
   expect remaining(screen, :history) == "{crimes_and_deals} {mishaps}"
   expect screen.contains("{count} of 50 left")
+}
+
+test "naming warns of clues against the object and clues that aren't applied, but never stops you" {
+  var arc = archivist_with_marks()
+  screen = arc.press("\tn")
+  expect screen.contains("Is it No. 2,")
+  expect warnings_on(screen) == ["C1 rules it out.", "C2, C3 and C4 aren't applied."]
+  expect arc.press("y").contains("not the Impatient Doorknob")
+}
+
+test "naming warns of clues about either fact, and not of your own marks" {
+  var arc = archivist_with_marks()
+  arc.receive([6, 19])
+  expect warnings_on(arc.press("n")) == ["C2, C3 and C4 aren't applied."]
+  expect warnings_on(arc.press("n2\r4\rn")) == ["C2 and C4 rule it out.", "C3 isn't applied."]
+}
+
+test "naming says if you have no card" {
+  var arc = Player.new(:archivist)
+  expect warnings_on(arc.press("n")) == ["You have no card, so no clue is applied."]
 }

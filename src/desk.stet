@@ -48,6 +48,11 @@ pub fn Desk.clues_against(self, column: Column, value: Value) -> List<ClueId> {
   clue_ids.filter(id => @game.rules_out(id, column, value))
 }
 
+pub fn Desk.clues_against_object(self, object: ObjectId) -> List<ClueId> {
+  [first, second] = @game.half.cards[object].facts
+  clue_ids.filter(id => @game.rules_out(id, 0, first) or @game.rules_out(id, 1, second))
+}
+
 pub fn Desk.passes_filter(self, id: ObjectId) -> Bool {
   [first, second] = @game.half.cards[id].facts
   not @is_out(0, first) and not @is_out(1, second)

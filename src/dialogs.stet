@@ -1,6 +1,6 @@
 // The dialogs that open over the game's screen.
 import extra/term_ui as ui
-import ./clue
+import ./clue { clue_ids }
 import ./desk { CodeEntry, Desk, ListChoice }
 import ./hints
 import ./museum { ObjectId }
@@ -106,6 +106,7 @@ fn list_summary(state: Desk, at: Size) -> Text {
 fn confirm_name(edit state: Desk, id: ObjectId) {
   ui.dialog("name", "Name the object", gap: 1, () => {
     ui.text("Is it No. {id + 1}, the {state.game.half.cards[id].name}?", style: styles.heading)
+    for warning in warnings(state, id) { ui.text(warning, style: styles.bad) }
     ui.text("Right or wrong, this ends the game.")
     hints.show([("y", "name it"), ("Esc", "back")])
     if ui.is_pressed(:char('y')) {
@@ -115,4 +116,27 @@ fn confirm_name(edit state: Desk, id: ObjectId) {
 
     if ui.is_pressed(:escape) or ui.is_pressed(:char('n')) { state.dialog = none }
   })
+}
+
+// What the board has to say against naming this object.
+fn warnings(state: Desk, object: ObjectId) -> List<Text> {
+  if not state.game.has_card() { return ["You have no card, so no clue is applied."] }
+
+  partner = state.game.role.partner()
+  var found = List<Text>()
+  against = state.clues_against_object(object)
+  if not against.is_empty() {
+    found.push(
+      "{clue.labels(partner, against)} {if against.size == 1 { "rules" } else { "rule" }} it out."
+    )
+  }
+
+  unused = clue_ids.filter(id => state.game.applied[id] is none)
+  if not unused.is_empty() {
+    found.push(
+      "{clue.labels(partner, unused)} {if unused.size == 1 { "isn't" } else { "aren't" }} applied."
+    )
+  }
+
+  found
 }

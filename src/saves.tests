@@ -58,6 +58,21 @@ test "a game is as it was left, even after a power cut" with scenarios {
   })
 }
 
+test "a board and its marks are as they were left" with scenarios {
+  on_machine(() => {
+    ann = start(`"paper moon" archivist`)
+    press(ann, "\r{down} {left}{up}x{down.repeat(3)}x{right}eUNB4W-65MMT-EBMMC\r1", "30 of 50 left")
+    press(ann, "\t", "Your shortlist: 1 object")
+    before = screen_of(ann)
+    leave(ann, :quit)
+
+    again = start(`"paper moon" archivist`)
+    press(again, "b\t", before)
+    press(again, "n", "C1 rules it out.")
+    press(again, "n\t1", "40 of 50 left")
+  })
+}
+
 test "a second window on the same side of a game is refused" with scenarios {
   on_machine(() => {
     press(start("moon archivist"), "\r ", "★ 1")
