@@ -66,7 +66,7 @@ fn failure(finished: Game, verdict: Verdict) {
   )
   ui.text("What ruled your choice out:", align: :center)
   for held in verdict.broken_clues {
-    ui.text(held.sentence(), style: styles.muted, align: :center)
+    ui.text("{finished.label_of(held)} {held.sentence()}", style: styles.muted, align: :center)
   }
 }
 

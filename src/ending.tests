@@ -146,6 +146,14 @@ test "the object that's named is the one under the cursor, and only the answer w
   expect screen.contains("No. 25") and screen.contains("Made of amber by Okafor.")
 }
 
+test "a wrong name's broken clues have their labels" {
+  var ann = Player.new(each(Role.all))
+  screen = ann.press("{down}ny")
+  expect screen.contains("C1 It is not remembered") and screen.contains("A1 It is not the work")
+  expect screen.contains("C4 Nothing made of marble")
+    and screen.contains("A4 Nothing once ransomed")
+}
+
 fn receive(edit who: Player, list: Shortlist) {
   current = who.state.game
   _ = who.press(pasted(code.encode(current.seed, current.role.partner(), list)))

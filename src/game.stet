@@ -244,3 +244,12 @@ pub fn Game.verdict(self) -> Verdict? {
 
   @puzzle.judge(try @named)
 }
+
+// The label of a clue that the verdict blames, which may be either partner's.
+pub fn Game.label_of(self, held: Clue) -> Text {
+  require @named is not none
+
+  holder = if @role.sees(held.facet) { @role.partner() } else { @role }
+  id = @puzzle.half(holder).clues.find(held) else panic("a verdict blames only the puzzle's clues")
+  clue.label(holder, id)
+}
