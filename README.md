@@ -10,21 +10,29 @@ It looks best at 80 by 24 or larger, and needs 51 columns to show a whole code. 
 
 ## How to play
 
-1. Message each other your clues. On your honor, objects and their facts travel only by code.
-2. Some clues you can apply at once. For "It is kept upstairs", the Archivist crosses out the other rooms.
-3. The rest need a code. For "Nothing made of jade is in the same room", the Conservator shortlists everything of jade and sends its code, which looks like `22442-2J23J-JQBQQ`. The Archivist opens it and crosses out every room on it. For "Something made of jade…", they cross out all the other rooms.
-4. One of you turns back to the catalog and sends whatever is left there, and the other names the one object on that list that passes their own filter. There's no second guess.
+1. Swap clue cards. `k` shows yours, a code that looks like `UNB4W-65MMT-EBMMC`. Message it to your partner, and enter theirs with `e`, which puts their clues on your board. A card is no exchange. The Conservator's clues are C1 to C4, and the Archivist's A1 to A4. On your honor, objects and their facts travel only by code.
+2. The first clue needs no list. For "It is kept upstairs", the Archivist presses `1` on the board, which crosses out the other rooms.
+3. The rest name a group. For C2 "Nothing made of jade is in the same room", the Conservator presses `2` at their own clues to shortlist everything of jade, and sends it. They message its code, and which clues its page says that it serves.
+4. The Archivist enters that code, presses `2` on the board and chooses the list, which crosses out every room on it. For "Something made of jade…", it crosses out all the other rooms. The game takes your word for the list. Applying and undoing are free, on anyone's turn.
+5. One of you turns back to the catalog and sends whatever is left there, and the other names the one object on that list that passes their own filter. Before you confirm, the game names any applied clue that rules it out, and any that isn't applied. There's no second guess.
+
+A value is out while an applied clue or your own mark rules it out, and the line under the filters gives every reason for the selected one. You can also play without cards, by messaging your clues and marking values with `x`.
 
 You take turns, and can't send the same list twice: if two clues name one group, its code serves for both. A code for each of six groups makes seven exchanges in all, but par is four or five: work out which clues can share a code, and who should begin. Beating par takes luck or nerve.
 
 | Key | Does |
 |-|-|
 | ← → ↑ ↓ | move among the objects and the two filters |
-| Tab, Shift-Tab | turn the page: the catalog, your shortlist (★), and each code so far |
-| x, r | in a filter, cross a value out or back in, or restore them all |
+| Tab, Shift-Tab | turn the page: the catalog, your shortlist (★), and each list sent or received |
+| k | show your clue card |
+| b | turn from your own clues to the board of your partner's, and back |
+| 2 3 4, at your own clues | shortlist that clue's five objects; again to take them off |
+| 1, on the board | apply the "It is…" clue, or undo it |
+| 2 3 4, on the board | choose a list for that clue with ↑ ↓ and Enter, or undo it with u |
+| x, r | in a filter, put your own mark on a value or take it off, or clear your marks there |
 | Space | shortlist an object, or in a filter all five with that value; again to take them off |
 | a, c | make the shortlist just what's left on this page, or clear it |
-| s, e | send the shortlist, or enter your partner's code (pasting one works too) |
+| s, e | send the shortlist, or enter your partner's code or card (pasting one works too) |
 | n | name the selected object |
 | ?, q | help, quit |
 
@@ -43,7 +51,7 @@ The proofs cover the rules of play, and not the code that reads keys, draws the 
 - The game gives no verdict until an object is named, and a second naming changes nothing. You win exactly when that object fits all of the clues, and the verdict blames just the clues that it breaks.
 - The text that's saved for any game reads back with the same codes, shortlist, filters and named object. That it reaches the disk is only tested.
 
-**Checked on every new puzzle,** with a proof that none gets past the check: both sets of clues together fit exactly one object, either set alone leaves at least four, and each clue is about a fact that only the other partner sees. The four may include a "Something" clue's own group (see NOTES.md). Puzzles are drawn until one passes. That this ends quickly is only tested.
+**Checked on every new puzzle,** with a proof that none gets past the check: both sets of clues together fit exactly one object, either set alone leaves at least four, and each clue is about a fact that only the other partner sees. The four may include a "Something" clue's own group. Puzzles are drawn until one passes. That this ends quickly is only tested.
 
 **Checked by the compiler,** from package.stet: the screen's code can't draw the puzzle or start a game of its own, and only its dialogs can name an object.
 
@@ -55,4 +63,7 @@ The proofs cover the rules of play, and not the code that reads keys, draws the 
 - A code with a letter or digit doubled or swapped with the next, or for another seed, is refused. The last two rest on a 19-bit seal, which misses about one in 500,000.
 - Every move is saved. Drawn games come back the same on every page after a quit, a signal, a kill or a power cut, and a send is tried with simulated crashes and disk faults. There are also tests of a full disk, several windows at once and a damaged file.
 
-**Not caught:** a saved file has no checksum, so damage that leaves it a legal game goes unnoticed.
+**Limits**
+- The Turkish i and invisible characters make other seeds. "ışık" and "IŞIK" give different museums, and so does a direction mark that's copied from a message. Compare your museums' names.
+- About one in 500,000 swaps of neighboring characters passes as another shortlist's code. So does about one in 500,000 of another seed's codes or cards.
+- A saved file has no checksum, so damage that leaves it a legal game goes unnoticed.

@@ -96,6 +96,24 @@ fn pass_groups(edit sender: Player, edit receiver: Player, clues: [Text]) {
   )
 }
 
+// The sender's page says which clues the list serves, and the receiver applies just those.
+fn pass_groups_by_board(edit sender: Player, edit receiver: Player, clues: [Text]) {
+  // Two clues may name one group, and a second press would take it off again.
+  var groups = Set<Text>()
+  for at, sentence in read_clues(sender.press("")) {
+    group = sentence.cut_text(" has the ").0.cut_text(" is ").0
+    if clues.has(sentence) and groups.add(group) { _ = sender.press("{at + 1}") }
+  }
+
+  _ = receiver.press("e{sender.send()}\rb")
+  (_, some(rest)) = sender.press("").cut_text("This list serves ") else panic("it doesn't say")
+  for key in rest.cut('.').0.bytes {
+    if key.is_digit() { _ = receiver.press("{Char(key)}\x1b[F\r") }
+  }
+
+  _ = receiver.press("b")
+}
+
 // Players have only the help to go by, so this turns the page only if the help says to.
 fn finish_as_help_says(edit who: Player) {
   (_, some(advice)) = who.press("?").cut_text(" Finish ") else panic("no advice on finishing")
@@ -107,12 +125,16 @@ fn finish_as_help_says(edit who: Player) {
   _ = who.press("a")
 }
 
-test "partners who follow the clues' words find the object at par" {
-  words = "game {each(0..30)}"
+fn expect_found_at_par(words: Str, uses_board: Bool) {
   var mover = Player.new(:conservator, words), waiter = Player.new(:archivist, words)
   (mover_clues, waiter_clues) = (read_clues(mover.press("")), read_clues(waiter.press("")))
-  apply_family_clue(edit mover, waiter_clues[0])
-  apply_family_clue(edit waiter, mover_clues[0])
+  if uses_board {
+    _ = mover.press("e{waiter.clue_card()}\r1b")
+    _ = waiter.press("e{mover.clue_card()}\r1b")
+  } else {
+    apply_family_clue(edit mover, waiter_clues[0])
+    apply_family_clue(edit waiter, mover_clues[0])
+  }
 
   var mover_plan = plan_codes(mover_clues), waiter_plan = plan_codes(waiter_clues)
   if mover_plan.size < waiter_plan.size {
@@ -121,7 +143,12 @@ test "partners who follow the clues' words find the object at par" {
   }
 
   while mover_plan.pop() is some(clues) {
-    pass_groups(edit mover, edit waiter, clues)
+    if uses_board {
+      pass_groups_by_board(edit mover, edit waiter, clues)
+    } else {
+      pass_groups(edit mover, edit waiter, clues)
+    }
+
     swap(edit mover, edit waiter)
     swap(edit mover_plan, edit waiter_plan)
   }
@@ -131,6 +158,14 @@ test "partners who follow the clues' words find the object at par" {
 
   screen = waiter.press("ny")
   expect screen.contains("You found it") and screen.contains("Not a stamp was wasted.")
+}
+
+test "partners who follow the clues' words find the object at par" {
+  expect_found_at_par("game {each(0..30)}", uses_board: false)
+}
+
+test "partners who swap cards and use their boards find the object at par" {
+  expect_found_at_par("game {each(0..30)}", uses_board: true)
 }
 
 // The answer to "paper moon" is No. 25, at a par of 4.

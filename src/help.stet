@@ -4,17 +4,6 @@ import ./facts { Role }
 import ./hints
 import ./styles
 
-// The examples use only values that the reader can see.
-table example_clue(role: Role) -> Str {
-  :conservator => "Nothing made of jade is in the same room"
-  :archivist   => "Nothing kept in the Attic has the same maker"
-}
-
-table example_steps(role: Role) -> Str {
-  :conservator => "jade and send all five. Your partner crosses out their rooms"
-  :archivist   => "Attic and send all five. Your partner crosses out their makers"
-}
-
 // Returns true when the reader is done.
 pub fn show(role: Role) -> Bool {
   ui.scroll("help", () => ui.column(gap: 1, padding: (1, 1), children: () => sections(role)))
@@ -26,24 +15,24 @@ pub fn show(role: Role) -> Bool {
 fn sections(role: Role) {
   section(
     "The aim",
-    "One object fits all of your clues and all of your partner's. You are the {role.title}, "
-      + "and see {role.facet_names()}. Your partner sees {role.partner().facet_names()}.",
+    "One object fits all of your clues and all of your partner's. You see "
+      + "{role.facet_names()}, and they see {role.partner().facet_names()}.",
   )
   section(
-    "Talk",
-    "Message each other your clues and your plans. On your honor, objects and their facts "
-      + "travel only by code.",
+    "Cards",
+    "k shows your clue card. Message it to your partner, and enter theirs with e. On your honor, "
+      + "objects travel only by code.",
   )
   section(
-    "Narrow",
-    "Move to a filter with ← →, and cross values out with x. The numbers there count the "
-      + "objects on the open page. Tab turns the page.",
+    "Send",
+    "2, 3 or 4 puts that clue's group on your shortlist (★), and Space any object. s makes it a "
+      + "code. Message that, and which clues it serves.",
   )
   section(
-    "Trade",
-    "Space puts objects on your shortlist (★), s makes it a code, and e opens your partner's. "
-      + "For \"{example_clue(role)}\", press Space on {example_steps(role)}, or for "
-      + "\"Something\", all the others.",
+    "Apply",
+    "e opens your partner's code. b turns to the board of their clues, and back. There 1 to 4 "
+      + "apply or undo a clue, and a group clue asks for its list. In a filter (← →), x is your "
+      + "own mark, the numbers count the open page, and the line below says why a value is out.",
   )
   section(
     "Finish",

@@ -154,6 +154,12 @@ const busy_keys: List<Text> = [
   "s\r",
   "e",
   "n",
+  "k",
+  "b",
+  "1",
+  "2",
+  "4\r",
+  "u",
   "?",
   "\r",
   "\x1b",
@@ -173,6 +179,28 @@ test "no keys and no size of window bring up the partner's facts" (
     screen = ann.press(busy_keys[Int(choice) % busy_keys.size])
     for facet in role.partner().facets {
       for value in 0..10 { expect not screen.contains(facet.value_name(value)) }
+    }
+  }
+}
+
+test "a card brings up none of the partner's facts but the groups that their clues name" (
+  role: Role,
+  choices: List<u8>,
+  size: (u8, u8)?,
+) {
+  set_time_limit(120s)
+  var ann = Player.new(role), ben = Player.new(role.partner())
+  _ = ben.press("a")
+  _ = ann.press("e{ben.send()}\re{ben.clue_card()}\r")
+  if size is some((columns, rows)) { ann.session.resize((columns, rows)) }
+  sentences = ben.state.game.half.clues.map(held => held.sentence()).join(" ")
+  for choice in choices.first_items(40) {
+    screen = ann.press(busy_keys[Int(choice) % busy_keys.size])
+    for facet in role.partner().facets {
+      for value in 0..10 {
+        name = facet.value_name(value)
+        expect sentences.contains(name) or not screen.contains(name)
+      }
     }
   }
 }

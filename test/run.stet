@@ -46,10 +46,27 @@ fn sit_down(steps: [(Text, Text)]) -> Text {
 
 fn pasted(text: Str) -> Text { "\x1b[200~{text}\x1b[201~" }
 
+fn code_on(screen: Str) -> Text {
+  (_, some(rest)) = screen.cut_text("to your partner: ") else panic("there's no code on {screen}")
+  rest[..17]
+}
+
+fn play_on_board() {
+  sent = code_on(sit_down([("blue heron{down}\r", "The aim"), ("\r4s\r", "This list serves C4.")]))
+  _ = sit_down([
+    ("blue heron{down}{down}\r", "The aim"),
+    ("\reDSMGF-B7PX8-2EPUG\r", "C4 Something made by Marchetti"),
+    ("1{pasted(sent)}4\r", "✓ code 1"),
+  ])
+  _ = sit_down([("blue heron{down}{down}\r", "1 exchange"), ("\t", "18 of 50 left")])
+}
+
 fn main() {
-  first = sit_down([("paper moon{down}\r", "The aim"), ("\r{down.repeat(24)} s\r", "1 exchange")])
-  (_, some(rest)) = first.cut_text("to your partner: ") else panic("there's no code on {first}")
-  sent = rest[..17]
+  play_on_board()
+  sent = code_on(sit_down([
+    ("paper moon{down}\r", "The aim"),
+    ("\r{down.repeat(24)} s\r", "1 exchange"),
+  ]))
 
   _ = sit_down([
     ("Paper Moon{down}{down}\r", "The aim"),
@@ -64,6 +81,7 @@ fn main() {
 
   _ = sit_down([
     ("{pasted("long seed ".repeat(10_000))}{down}\r", "The aim"),
+    ("\rk", "Your clue card"),
     ("\ras\r", "1 exchange"),
   ])
 }
