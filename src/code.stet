@@ -72,7 +72,7 @@ fn seal(game: Seed, sender: Role, list: Shortlist) -> u64 {
 fn pack(list: Shortlist, sealed: u64) -> Digits {
   claim unpack(result) == list
   claim result.sum() % 32 == 0
-  claim result[10] % 2 == sealed % 2
+  claim result[10] == sealed % 32 and result[10] % 2 == sealed % 2
 
   var digits: Digits = [0; digit_count]
   for place in 0..10 { digits[place] = digit_at(list.bits, place) }
@@ -84,8 +84,14 @@ fn pack(list: Shortlist, sealed: u64) -> Digits {
 // A hash stands in for the shortlist. Its seal is off by one bit, so that no shortlist has this
 // code.
 fn card_digits(game: Seed, sender: Role) -> Digits {
+  claim result != pack(unpack(result), seal(game, sender, unpack(result)))
+  claim result.sum() % 32 == 0
+  claim result[10] % 2 == Int(sender)
+
   filler = Shortlist { bits: sha256.sha256("{sender.name} card {game.words}").load_le64(0) >> 14 }
-  pack(filler, seal(game, sender, filler) ^ 2)
+  sealed = seal(game, sender, filler)
+  prove (sealed ^ 2) % 2 == sealed % 2 by bits
+  pack(filler, sealed ^ 2)
 }
 
 fn unpack(digits: [Digit]) -> Shortlist {
@@ -137,13 +143,18 @@ pub fn encode(game: Seed, sender: Role, list: Shortlist) -> Text {
 
 pub fn encode_card(game: Seed, sender: Role) -> Text {
   claim is_well_formed(result.bytes) and has_firm_ends(result.bytes)
+  claim digits_in(result.bytes) == card_digits(game, sender)
 
   write_digits(card_digits(game, sender))
 }
 
 // As with any code, case, dashes and spaces make no difference.
 pub fn is_card(game: Seed, sender: Role, typed: Str) -> Bool {
-  claim if result { is_well_formed(typed.bytes) }
+  claim result
+    == (is_well_formed(typed.bytes) and digits_in(typed.bytes) == card_digits(game, sender))
+
+  // No text is both a card and a shortlist's code.
+  claim if result { decode(game, sender, typed) fails }
 
   digits = read_digits(typed) catch _ { return false }
   digits == card_digits(game, sender)
@@ -152,6 +163,7 @@ pub fn is_card(game: Seed, sender: Role, typed: Str) -> Bool {
 // Reads a shortlist's code that `sender` made. Case, dashes and spaces make no difference.
 pub fn decode(game: Seed, sender: Role, typed: Str) -> Shortlist {
   claim if not is_well_formed(typed.bytes) { fails }
+  claim if succeeds { digits_in(typed.bytes)[10] % 2 == Int(sender) }
   claim if typed.bytes.any(byte => byte >= 128) { fails }
 
   digits = read_digits(typed)

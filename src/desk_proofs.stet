@@ -27,6 +27,11 @@ pub fn delivers_shortlist(edit sender: Desk, edit receiver: Desk, typed: Str) ->
   sent = sender.code_on_page() else return proof_only(false)
   trimmed = unicode.trim(typed)
   proof code.copy_reads_alike(sent.bytes, trimmed.bytes)
+  prove if code.is_copy_of(sent.bytes, trimmed.bytes) {
+    code.decode(receiver.game.seed, receiver.game.role.partner(), trimmed) succeeds
+      and code.decode(receiver.game.seed, receiver.game.role.partner(), trimmed) == list
+  }
+
   receiver.enter_code(typed)
   opened = receiver.shown()
   proof_only(

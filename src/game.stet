@@ -29,6 +29,7 @@ pub type Game {
   pub readonly applied: Applied = board.nothing_applied,
   puzzle: Puzzle,
 }
+  claim @puzzle == Puzzle.from_seed(@seed)
   // The screen is drawn from this side's half of the puzzle, and never the partner's.
   claim @half == @puzzle.half(@role)
   // A card shows exactly the partner's clues.
@@ -68,6 +69,9 @@ pub spec fn is_fair_board(
     }
   }
 }
+
+// The partner's clues, whether or not their card has been entered.
+pub spec fn Game.partner_hand(self) -> [Clue] { @puzzle.half(@role.partner()).clues }
 
 pub fn Game.new(take chosen: Seed, role: Role) -> Game {
   // The puzzle depends on the seed alone, so both sides have the same one.
@@ -113,7 +117,11 @@ pub fn Game.receive_card(edit self, typed: Str) -> Bool {
   true
 }
 
-pub fn Game.record_card(edit self) { @partner_clues = @puzzle.half(@role.partner()).clues }
+pub fn Game.record_card(edit self) {
+  claim @has_card() and identical(self, Game { ..old self, partner_clues: @partner_clues })
+
+  @partner_clues = @puzzle.half(@role.partner()).clues
+}
 
 // The positions of the exchanges that the partner sent.
 pub fn Game.received(self) -> List<Size> {
@@ -140,10 +148,22 @@ pub fn Game.can_apply(self, id: ClueId, how: Application) -> Bool {
 pub fn Game.apply(edit self, id: ClueId, how: Application) {
   require @can_apply(id, how)
 
+  claim identical(self, Game { ..old self, applied: @applied })
+  claim every other: ClueId {
+    @applied[other] == if other == id { some(how) } else { old @applied[other] }
+  }
+
   @applied[id] = how
 }
 
-pub fn Game.undo(edit self, id: ClueId) { @applied[id] = none }
+pub fn Game.undo(edit self, id: ClueId) {
+  claim identical(self, Game { ..old self, applied: @applied })
+  claim every other: ClueId {
+    @applied[other] == if other == id { none } else { old @applied[other] }
+  }
+
+  @applied[id] = none
+}
 
 // Whether one of the partner's clues is applied, and rules this value out.
 pub fn Game.rules_out(self, id: ClueId, column: Column, value: Value) -> Bool {

@@ -44,6 +44,12 @@ spec fn Progress.is_playable_in(self, fresh: Game) -> Bool {
     and not fresh.has_card()
     and @seed == fresh.seed.words
     and game.is_fair_history(@exchanges, fresh.role)
+    and game.is_fair_board(
+      @applied,
+      if @has_card { fresh.partner_hand() } else { [] },
+      @exchanges,
+      fresh.role,
+    )
 }
 
 // Plays the moves again in a new game, so that a file can't get around the rules.
@@ -57,22 +63,37 @@ fn Progress.resume(self, take fresh: Game) -> Desk {
   if @seed != fresh.seed.words { fail Damaged {} }
   for at, exchange in @exchanges {
     invariant if is_playable { fresh.named is none and fresh.exchanges == @exchanges[..at] }
+    invariant fresh.partner_hand() == (old fresh).partner_hand()
+    invariant fresh.partner_clues == old fresh.partner_clues
 
     _ = fresh.record(exchange) catch _ { fail Damaged {} }
   }
 
   if @has_card { fresh.record_card() }
-  for id, application in @applied {
-    how = application else continue
-    if not fresh.can_apply(id, how) { fail Damaged {} }
-    fresh.apply(id, how)
-  }
-
+  replay_board(edit fresh, @applied)
   if @named is some(id) { fresh.name_object(id) }
 
   var state = Desk { game: fresh, shortlist: @shortlist, crossed_out: @crossed_out }
   if Size.of(state.game.exchanges.size - 1) is some(latest) { state.open_page(:exchange(latest)) }
   state
+}
+
+fn replay_board(edit current: Game, applied: Applied) {
+  claim succeeds
+    == old game.is_fair_board(applied, current.partner_clues, current.exchanges, current.role)
+  claim if succeeds { current.applied == applied }
+  claim current.seed == old current.seed and current.role == old current.role
+  claim current.exchanges == old current.exchanges and current.named == old current.named
+  claim current.partner_clues == old current.partner_clues
+
+  for id, application in applied {
+    if application is some(how) {
+      if not current.can_apply(id, how) { fail Damaged {} }
+      current.apply(id, how)
+    } else {
+      current.undo(id)
+    }
+  }
 }
 
 fn Progress.file_contents(self) -> Text {
