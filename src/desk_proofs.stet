@@ -67,19 +67,72 @@ pub fn hands_over_turn(edit sender: Desk, edit receiver: Desk) -> ProofOnly<Bool
   )
 }
 
-// Your partner means to type your code, in any case or spacing, and gets one character wrong or
-// leaves some out. With or without whitespace around it, it's refused, and all that changes on
-// their desk is that the dialog opens, with what they typed.
+// Your card is accepted in any case or spacing, however often or late it's entered. It shows
+// exactly your clues, and leaves the turn, the score and what's applied as they were.
+pub fn delivers_card(sender: Desk, edit receiver: Desk, typed: Str) -> ProofOnly<Bool>
+    fails nothing {
+  claim result
+
+  if sender.game.seed != receiver.game.seed or sender.game.role == receiver.game.role {
+    return proof_only(true)
+  }
+
+  card = sender.game.clue_card()
+  trimmed = unicode.trim(typed)
+  proof code.copy_reads_alike(card.bytes, trimmed.bytes)
+  before = copy receiver
+  receiver.enter_code(typed)
+  proof_only(
+    if code.is_copy_of(card.bytes, trimmed.bytes) {
+      receiver.game.partner_clues == sender.game.half.clues
+        and receiver.game.exchanges == before.game.exchanges
+        and receiver.game.applied == before.game.applied
+        and receiver.game.named == before.game.named
+        and identical(receiver, Desk {
+          ..before,
+          game: receiver.game,
+          dialog: none,
+          is_on_board: true,
+        })
+    }
+  )
+}
+
+// Your own card is refused, and all that changes is that the dialog opens.
+pub fn refuses_own_card(edit own: Desk, typed: Str) -> ProofOnly<Bool> fails nothing {
+  claim result
+
+  card = own.game.clue_card()
+  trimmed = unicode.trim(typed)
+  proof code.copy_reads_alike(card.bytes, trimmed.bytes)
+  before = copy own
+  own.enter_code(typed)
+  proof_only(
+    if code.is_copy_of(card.bytes, trimmed.bytes) {
+      own.dialog is some(:enter_code(_)) and identical(own, Desk { ..before, dialog: own.dialog })
+    }
+  )
+}
+
+// Your partner means to type your code or your card, in any case or spacing, and gets one character
+// wrong or leaves some out. With or without whitespace around it, it's refused, and all that
+// changes on their desk is that the dialog opens, with what they typed.
 pub fn refuses_typo(
   sender: Desk,
   edit receiver: Desk,
+  is_card: Bool,
   meant: Str,
   typed: Str,
   at: Int,
 ) -> ProofOnly<Bool> fails nothing {
   claim result
 
-  sent = sender.code_on_page() else return proof_only(true)
+  sent = if is_card {
+    sender.game.clue_card()
+  } else {
+    sender.code_on_page() else return proof_only(true)
+  }
+
   trimmed = unicode.trim(typed)
   spec is_code = code.is_copy_of(sent.bytes, meant.bytes) and code.has_firm_ends(meant.bytes)
   spec is_bare_typo = code.has_any_typo(meant.bytes, typed.bytes, at)

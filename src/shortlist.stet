@@ -38,10 +38,16 @@ pub fn Shortlist.ids(self) -> List<ObjectId> {
 }
 
 pub fn Shortlist.has_all(self, objects: Shortlist) -> Bool {
+  claim result == every id in 0..object_count {
+    if objects.has(id) { @has(id) }
+  }
+
   (@bits & objects.bits) == objects.bits
 }
 
 pub fn Shortlist.union(self, other: Shortlist) -> Shortlist {
+  claim every id: ObjectId { result.has(id) == (@has(id) or other.has(id)) }
+
   Shortlist { bits: @bits | other.bits }
 }
 
