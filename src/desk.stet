@@ -41,16 +41,22 @@ pub data Desk {
 }
 
 pub fn Desk.is_out(self, column: Column, value: Value) -> Bool {
+  claim result
+    == (@crossed_out[column][value] or any id in 0..4 { @game.rules_out(id, column, value) })
+
   @crossed_out[column][value] or clue_ids.any(id => @game.rules_out(id, column, value))
 }
 
 pub fn Desk.clues_against(self, column: Column, value: Value) -> List<ClueId> {
+  claim every id: ClueId { result.has(id) == @game.rules_out(id, column, value) }
+
   clue_ids.filter(id => @game.rules_out(id, column, value))
 }
 
 pub fn Desk.clues_against_object(self, object: ObjectId) -> List<ClueId> {
-  [first, second] = @game.half.cards[object].facts
-  clue_ids.filter(id => @game.rules_out(id, 0, first) or @game.rules_out(id, 1, second))
+  claim every id: ClueId { result.has(id) == @game.rules_out_object(id, object) }
+
+  clue_ids.filter(id => @game.rules_out_object(id, object))
 }
 
 pub fn Desk.passes_filter(self, id: ObjectId) -> Bool {
@@ -61,6 +67,10 @@ pub fn Desk.passes_filter(self, id: ObjectId) -> Bool {
 // The filter hides objects only in the catalog. A shortlist is always shown whole, since a clue may
 // depend on any object in it.
 pub fn Desk.shown(self) -> Shortlist {
+  claim if @page is :catalog {
+    every id: ObjectId { result.has(id) == @passes_filter(id) }
+  }
+
   claim if @page is :exchange(at) { result == @game.exchanges[at].list }
 
   match @page {

@@ -153,3 +153,18 @@ pub fn refuses_typo(
     }
   )
 }
+
+// With all four of your partner's clues applied, each group clue to a list that serves it, and no
+// marks of your own, your catalog holds exactly the objects that fit those four.
+pub proof fn catalog_fits_partner_clues(mine: Desk, theirs: Game, object: ObjectId) {
+  require mine.game.seed == theirs.seed, mine.game.role != theirs.role
+  require every id in 0..4 { game.is_served(mine.game, theirs, id) }
+  require mine.crossed_out == [[false; value_count]; 2], mine.page is :catalog
+
+  claim mine.shown().has(object) == every id in 0..4 { theirs.clue_fits(id, object) }
+
+  game.served_clue_is_sound(mine.game, theirs, 0, object)
+  game.served_clue_is_sound(mine.game, theirs, 1, object)
+  game.served_clue_is_sound(mine.game, theirs, 2, object)
+  game.served_clue_is_sound(mine.game, theirs, 3, object)
+}

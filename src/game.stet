@@ -173,6 +173,11 @@ pub fn Game.rules_out(self, id: ClueId, column: Column, value: Value) -> Bool {
   held.facet.column() == column and board.rules_out(@half, held, list, value)
 }
 
+pub fn Game.rules_out_object(self, id: ClueId, object: ObjectId) -> Bool {
+  [first, second] = @half.cards[object].facts
+  @rules_out(id, 0, first) or @rules_out(id, 1, second)
+}
+
 // `after` is `before` with the exchange counted once, and nothing else changed.
 pub spec fn counts_once(before: Game, after: Game, exchange: Exchange) -> Bool {
   (if before.exchanges.has(exchange) {

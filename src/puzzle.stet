@@ -1,7 +1,7 @@
 // A museum, the object that's sought in it, and each partner's clues. As in museum.stet, a change
 // to the draws, or to what's accepted, gives every seed a new puzzle.
 import random { Rng }
-import ./clue { Clue, Condition, Group }
+import ./clue { Clue, Condition, Group, clues_per_hand }
 import ./facts { Facet, Role, Value, family_count, value_count }
 import ./museum { Museum, Object, ObjectId, object_count }
 import ./seed { Seed }
@@ -50,6 +50,8 @@ pub type Puzzle {
   claim has_fair_groups(@conservator_clues, :conservator, @place.objects[@answer])
   claim has_fair_groups(@archivist_clues, :archivist, @place.objects[@answer])
   claim @conservator_clues.size == 4 and @archivist_clues.size == 4
+
+pub spec fn Puzzle.museum(self) -> Museum { @place }
 
 // Draws museums and clues until they make a good puzzle.
 pub fn Puzzle.from_seed(chosen: Seed) -> Puzzle {
@@ -161,6 +163,7 @@ pub data Card { name: Text, facts: [Value; 2] }
 
 // All that one partner may know while the game is on.
 pub data Half { title: Text, cards: List<Card>, clues: List<Clue>, par: Int }
+  where cards.size == object_count and clues.size == clues_per_hand
 
 pub fn Puzzle.half(self, role: Role) -> Half {
   claim result.clues == if role is :conservator { @conservator_clues } else { @archivist_clues }
