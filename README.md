@@ -43,24 +43,29 @@ The proofs cover the rules of play, and not the code that reads keys, draws the 
 **Proved**
 - Sending a new shortlist on your turn gives a code. While you're both playing the same seed, your partner's side accepts it and opens exactly the shortlist that you had, whatever its case, dashes and spaces, or the whitespace around it.
 - A send either opens a notice and changes nothing else, or gives a code and ends your turn. Entering that code makes it your partner's turn, and adds one to each score.
-- A code with any one character replaced by another is refused, however it was cased or spaced, and nothing changes but the dialog. The other case of a letter, or a space for a dash, doesn't count as another. Anything with fewer than 15 letters and digits is refused in the same way.
-- Your own side's code is refused, and any refused code changes nothing in the game.
+- Your partner's side accepts your card in any case or spacing, however often or late. It shows exactly your clues, and leaves the turn, the score and what's applied as they were.
+- A list serves a group clue exactly when it has that clue's whole group, and nothing but whole groups that may share it. Only "Nothing" clues about the same fact may share.
+- With all four of your partner's clues applied, each group clue to a list that serves it, and no marks of your own, your catalog holds exactly the objects that fit those four.
+- A clue is only ever applied once it's on your board, and a group clue only to a list that you received. Applying or undoing one changes nothing else in the game, and undoing brings back just the values that nothing else rules out.
+- Marking a value changes only your own mark on it, and no mark at all if a clue rules the value out.
+- A shortlist's code or a card with any one character replaced by another is refused, however it was cased or spaced, and nothing changes but the dialog. The other case of a letter, or a space for a dash, doesn't count as another. Anything with fewer than 15 letters and digits is refused in the same way.
+- Your own side's code or card is refused, and any refused code changes nothing in the game.
 - No code is counted twice, and you never send twice in a row. However codes cross, come late or come twice, once they've all been entered your scores agree and it's someone's turn.
 - The puzzle depends on the seed alone. Your game holds your half of it, which has your clues and just your two facts about each object.
 - Each of you has four clues. You can see any group that one of yours names, and the answer is never in that group.
 - The game gives no verdict until an object is named, and a second naming changes nothing. You win exactly when that object fits all of the clues, and the verdict blames just the clues that it breaks.
-- The text that's saved for any game reads back with the same codes, shortlist, filters and named object. That it reaches the disk is only tested.
+- The text that's saved for any game reads back with the same codes, card, applied clues, shortlist, marks and named object. That it reaches the disk is only tested.
 
 **Checked on every new puzzle,** with a proof that none gets past the check: both sets of clues together fit exactly one object, either set alone leaves at least four, and each clue is about a fact that only the other partner sees. The four may include a "Something" clue's own group. Puzzles are drawn until one passes. That this ends quickly is only tested.
 
-**Checked by the compiler,** from package.stet: the screen's code can't draw the puzzle or start a game of its own, and only its dialogs can name an object.
+**Checked by the compiler,** from package.stet: the screen's code can't draw the puzzle, start a game of its own, make the partner's card or fill the board without it, and only its dialogs can name an object.
 
 **Only tested**
-- This build agrees with earlier ones. Tests pin six whole codes, one seed's whole catalog, a digest of 106 more puzzles and a saved file.
+- This build agrees with earlier ones. Tests pin six whole codes, two cards, one seed's whole catalog, a digest of 106 more puzzles and a saved file.
 - Case, spacing and the encoding of accents don't change a seed.
-- The clues' words mean what the program checks, and par can be made. Two scripted players solve 30 puzzles by reading their screens.
-- The keys and the screen. On drawn keys, the objects, tallies and turn agree with a plain model, and your partner's facts never show before the end. Naming is tried on all 50 objects of one puzzle.
-- A code with a letter or digit doubled or swapped with the next, or for another seed, is refused. The last two rest on a 19-bit seal, which misses about one in 500,000.
+- The clues' words mean what the program checks, and par can be made. Two scripted players solve 30 puzzles by reading their screens, both with cards and without.
+- The keys and the screen. On drawn keys, the objects, tallies, board, reasons and turn agree with a plain model, and your partner's facts never show before the end, apart from the groups that their card names. Naming is tried on all 50 objects of one puzzle, and its warnings on examples.
+- A code with a letter or digit doubled or swapped with the next, or a code or card for another seed, is refused. The last two rest on a 19-bit seal.
 - Every move is saved. Drawn games come back the same on every page after a quit, a signal, a kill or a power cut, and a send is tried with simulated crashes and disk faults. There are also tests of a full disk, several windows at once and a damaged file.
 
 **Limits**

@@ -189,6 +189,13 @@ pub fn refuses_own_code(game: Seed, sender: Role, list: Shortlist) -> Bool {
   false
 }
 
+// A shortlist's code is never taken for either side's card.
+pub fn is_never_a_card(game: Seed, sender: Role, list: Shortlist, holder: Role) -> Bool {
+  claim result
+
+  not is_card(game, holder, encode(game, sender, list))
+}
+
 spec fn bare(typed: [u8]) -> [u8] {
   typed.filter(byte => not (byte is '-' | ' ')).map(byte => byte.upper_ascii())
 }

@@ -111,6 +111,18 @@ pub fn Desk.turn_page(edit self, step: Int) {
 }
 
 pub fn Desk.toggle_crossed_out(edit self, column: Column) {
+  spec selected = old @selected_values[column]
+  spec is_locked = any id in 0..4 { (old @game).rules_out(id, column, selected) }
+
+  // Only that one mark can change, and not while a clue rules its value out.
+  claim identical(@game, old @game)
+  claim every at: Column {
+    every other: Value {
+      (@crossed_out[at][other] != old @crossed_out[at][other])
+        == (at == column and other == selected and not is_locked)
+    }
+  }
+
   value = @selected_values[column]
   against = @clues_against(column, value)
   if against.is_empty() {

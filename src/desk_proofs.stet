@@ -168,3 +168,19 @@ pub proof fn catalog_fits_partner_clues(mine: Desk, theirs: Game, object: Object
   game.served_clue_is_sound(mine.game, theirs, 2, object)
   game.served_clue_is_sound(mine.game, theirs, 3, object)
 }
+
+// Undoing a clue brings back just the values that nothing else rules out, and crosses none out.
+pub fn undoes_one_clue(
+  edit mine: Desk,
+  id: ClueId,
+  column: Column,
+  value: Value,
+) -> ProofOnly<Bool> {
+  claim result
+
+  before = copy mine
+  mine.game.undo(id)
+  spec has_other_reason = before.crossed_out[column][value]
+    or any other in 0..4 { other != id and before.game.rules_out(other, column, value) }
+  proof_only(mine.is_out(column, value) == has_other_reason)
+}

@@ -45,6 +45,14 @@ pub fn Partners.enter(edit self, exchange: Exchange) {
   _ = @mine.receive(@theirs.code_for(exchange)) catch _ { return }
 }
 
+pub fn Partners.enter_card(edit self) { _ = @mine.receive_card(@theirs.clue_card()) }
+
+pub fn Partners.apply(edit self, id: ClueId, how: Application) {
+  if @mine.can_apply(id, how) { @mine.apply(id, how) }
+}
+
+pub fn Partners.undo(edit self, id: ClueId) { @mine.undo(id) }
+
 pub fn Partners.name_object(edit self, id: ObjectId) { @mine.name_object(id) }
 
 // Once every code has arrived, both sides have counted the same number of exchanges.
