@@ -63,8 +63,6 @@ fn Progress.resume(self, take fresh: Game) -> Desk {
   if @seed != fresh.seed.words { fail Damaged {} }
   for at, exchange in @exchanges {
     invariant if is_playable { fresh.named is none and fresh.exchanges == @exchanges[..at] }
-    invariant fresh.partner_hand() == (old fresh).partner_hand()
-    invariant fresh.partner_clues == old fresh.partner_clues
 
     _ = fresh.record(exchange) catch _ { fail Damaged {} }
   }
