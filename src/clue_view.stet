@@ -52,8 +52,8 @@ fn reasons(state: Desk, column: Column) -> Text {
 fn own_clues(current: Game) {
   for id, held in current.half.clues {
     ui.row(() => {
-      ui.label(" {clue.label(current.role, id)} {held.sentence()}", width: :fill)
-      if held.condition is :shared_with(_) { hints.show([("{clue_keys[id]}", "★ its five")]) }
+      ui.label(" {clue.label(current.role, id)} {held.sentence()}")
+      if held.condition is :shared_with(_) { hints.show_beside("{clue_keys[id]}", "★ its five") }
     })
   }
 }

@@ -258,3 +258,10 @@ test "naming says if you have no card" {
   var arc = Player.new(:archivist)
   expect warnings_on(arc.press("n")) == ["You have no card, so no clue is applied."]
 }
+
+test "in a narrow window, a clue's key gives way to its words" {
+  var con = Player.new(:conservator)
+  expect clue_rows(con.press(""))[2].ends_with("same history. 3 ★ its five")
+  con.session.resize((56, 24))
+  expect con.press("").contains("C3 Nothing made by Hildreth has the same history.")
+}
