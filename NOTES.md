@@ -1,7 +1,8 @@
 # Notes
 
 ## Open questions
-None.
+1. What should a message do if it has a mistyped code, or another seed's, beside good ones? For now the good ones count, as they would one by one, and a notice names the bad one.
+2. Is `6 6N4T2-2262A-6SZAY` a message? It's also the code `6  N4T2-2262A-6SZAY` with a 6 for a space, so for now rule 5 wins and it's refused. `2 6N4T2-2262A-6SZAY` is no code's typo in that seed, and is accepted.
 
 ## Rules that must always hold
 1. If we enter the same seed, we get the same museum and the same puzzle.
@@ -14,10 +15,17 @@ None.
 8. A card shows exactly my partner's clues, and never costs a turn.
 9. With all four of my partner's clues applied, each group clue to a list that serves it, and no marks of my own, my catalog holds exactly the objects that fit those four.
 10. Undoing a clue brings back just the values that nothing else rules out.
+11. Pasting a message leaves me with the same lists, card, score and turn as entering my partner's codes from it one by one.
+12. A code with nothing around it is accepted however it's spaced, with the same result as before there were messages.
 
 ## Other rules
 - A seed is any text that isn't blank. Case, extra spaces and how an accent is encoded don't matter, apart from the Turkish i. Invisible characters and punctuation do, so ' and ’ differ.
-- Codes never have 0, 1, I or O. Dashes and spaces in one are ignored.
+- Codes never have 0, 1, I or O. Dashes and spaces are ignored in one that has nothing around it.
+- A message's new codes are entered in the order that they appear. A new card shows the board, and the last new list's page opens. Your own side's codes and those already entered are passed over, and the words never apply a clue.
+- If a message has nothing new, the last of your partner's codes in it opens again, for free.
+- A message with none of your partner's codes is refused, and stays in the dialog. The reason is that of its first bad code, or else that its codes are your own side's, or else that no code was found.
+- Hyphenated words such as "black-white-green" aren't reported as a bad code, unless they have a numeral or are all in capitals.
+- After `e`, a paste goes into the field, and waits for Enter.
 - An exchange is one shortlist's code, and so is a turn. Objects travel only by code, on the partners' honor.
 - Either partner may begin. If both do, both codes count.
 - A partner's code can be entered at any time before the end. Your own side's is refused, and so is another seed's. The same goes for a card.
