@@ -25,6 +25,7 @@ pub table BadCode | message: Str {
   mistyped        | "A character is mistyped."
   own_side        | "That code is from your own side. Did you both choose the same one?"
   wrong_seal      | "That code is garbled, or it's for another seed."
+  not_found       | "No code was found. A code has 15 letters and digits, and never 0, 1, I or O. In a message, it's three blocks of five joined by dashes."
 }
 
 // 0, 1, I and O are left out, since they're mistaken for each other.
@@ -172,6 +173,19 @@ pub fn decode(game: Seed, sender: Role, typed: Str) -> Shortlist {
   if digits == pack(list, seal(game, sender.partner(), list)) { fail BadCode.own_side }
   if digits == card_digits(game, sender.partner()) { fail BadCode.own_side }
   fail BadCode.wrong_seal
+}
+
+// Why this is neither `sender`'s card nor one of their shortlists, or none if it's either.
+pub fn problem_with(game: Seed, sender: Role, typed: Str) -> BadCode? {
+  if is_card(game, sender, typed) { return none }
+  _ = decode(game, sender, typed) catch bad { return bad }
+  none
+}
+
+// Whether this is one code, good or bad, with nothing around it. Anything else is a message.
+pub fn stands_alone(typed: Str) -> Bool {
+  typed.bytes.all(byte => is_allowed(byte))
+    and typed.bytes.filter_map(byte => digit_of(byte)).size == digit_count
 }
 
 // A code is always accepted, and restores exactly the shortlist that was sent.

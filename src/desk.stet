@@ -8,6 +8,7 @@ import ./clue { ClueId, clue_ids }
 import ./code { BadCode }
 import ./facts { Column, Value, value_count }
 import ./game { Game, Refusal }
+import ./message
 import ./museum { ObjectId }
 import ./shortlist { Shortlist }
 
@@ -206,26 +207,43 @@ pub fn Desk.send(edit self) {
   @open_page(:exchange(at))
 }
 
-// A code that's refused stays in the dialog, to be corrected.
+// Takes a code or a whole message. One that's refused stays in the dialog, to be corrected.
 pub fn Desk.enter_code(edit self, typed: Str) {
   trimmed = unicode.trim(typed)
-  if @game.receive_card(trimmed) {
-    (@dialog, @is_on_board) = (none, true)
-    return
-  }
-
-  at = @game.receive(trimmed) catch e {
+  (if code.stands_alone(trimmed) { @open_code(trimmed) } else { @open_message(trimmed) }) catch e {
     problem = match e {
       BadCode(bad) => bad.message
       Refusal(refusal) => refusal.message
     }
 
     @dialog = :enter_code(CodeEntry { typed, problem })
-    return
+  }
+}
+
+fn Desk.open_code(edit self, typed: Str) {
+  if @game.receive_card(typed) {
+    @is_on_board = true
+  } else {
+    @open_page(:exchange(@game.receive(typed)))
   }
 
   @dialog = none
-  @open_page(:exchange(at))
+}
+
+// Replies quote earlier messages, so a code that's been entered opens only if nothing is new.
+fn Desk.open_message(edit self, text: Str) {
+  (chosen, partner) = (@game.seed, @game.role.partner())
+  codes = message.codes_in(text)
+  last = codes.last_where(found => code.problem_with(chosen, partner, found) is none)
+    else fail message.refusal(chosen, partner, text)
+
+  (had_card, had_count) = (@game.has_card(), @game.exchanges.size)
+  @game.receive_each(codes)
+  (has_new_card, has_new_list) = (@game.has_card() != had_card, @game.exchanges.size > had_count)
+  if has_new_card { @is_on_board = true }
+  if has_new_list { @open_page(:exchange(@game.exchanges.size - 1)) }
+  if not has_new_card and not has_new_list { @open_code(last) }
+  @dialog = none
 }
 
 pub fn Desk.ask_to_name(edit self) {

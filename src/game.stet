@@ -232,6 +232,15 @@ pub fn Game.receive(edit self, typed: Str) -> Size {
   @record(Exchange { sender, list: code.decode(@seed, sender, typed) })
 }
 
+// Enters each of the partner's codes in turn, and passes over the rest.
+pub fn Game.receive_each(edit self, codes: [Str]) {
+  for typed in codes {
+    if not @receive_card(typed) {
+      _ = @receive(typed) catch _ { continue }
+    }
+  }
+}
+
 // A partner's code is welcome at any time, since messages can cross.
 pub fn Game.record(edit self, exchange: Exchange) -> Size {
   claim if succeeds { counts_once(old self, self, exchange) }

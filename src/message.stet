@@ -1,4 +1,7 @@
 // Finds the codes in a message, such as "For C2 and C3: 6N4T2-2262A-6SZAY."
+import ./code { BadCode }
+import ./facts { Role }
+import ./seed { Seed }
 
 // Three blocks of five, and the two dashes that join them.
 const code_size = 17
@@ -35,4 +38,10 @@ fn starts_in(text: [u8]) -> List<Size> {
 // "lists-6N4T2-2262A-6SZAY".
 pub fn codes_in(text: Str) -> List<Str> {
   starts_in(text.bytes).map(start => text[start..start + code_size])
+}
+
+// Why a message is refused, if it has none of `sender`'s codes.
+pub fn refusal(game: Seed, sender: Role, text: Str) -> BadCode {
+  problems = codes_in(text).filter_map(found => code.problem_with(game, sender, found))
+  problems.first_where(problem => problem is not :own_side) else problems.first() else :not_found
 }

@@ -73,6 +73,24 @@ test "a board and its marks are as they were left" with scenarios {
   })
 }
 
+test "the codes from pasted messages are there after a quit" with scenarios {
+  on_machine(() => {
+    ann = start(`"paper moon" archivist`)
+    first = "Morning! My card is UNB4W-65MMT-EBMMC\r6N4T2-2262A-6SZAY\rThat one serves C2 and C3."
+    press(ann, "\r{pasted(first)}b234s\r", "A7N8E-N2M2A-DUW6T")
+    reply =
+      "Here's C4 (2426A-223J2-AHBLH)\r> For A2 to A4: A7N8E-N2M2A-DUW6T\r> > 6N4T2-2262A-6SZAY"
+    press(ann, pasted(reply), "Code 3, received: 5 objects")
+    before = screen_of(ann)
+    expect before.contains("3 exchanges") and before.contains("It's your turn")
+    leave(ann, :quit)
+
+    again = start(`"paper moon" archivist`)
+    press(again, "", before)
+    press(again, "b", "C4 Nothing made of marble")
+  })
+}
+
 test "a second window on the same side of a game is refused" with scenarios {
   on_machine(() => {
     press(start("moon archivist"), "\r ", "★ 1")

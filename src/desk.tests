@@ -1,0 +1,98 @@
+// Pasting whole messages. The seed is "paper moon", and it's the Archivist who pastes.
+import ./player { Player, pasted }
+
+const card = "UNB4W-65MMT-EBMMC"
+const own_card = "SVKFD-LHP67-MAM7L"
+const nine = "6N4T2-2262A-6SZAY"
+const five = "2426A-223J2-AHBLH"
+const own_list = "A7N8E-N2M2A-DUW6T"
+const nine_numbers: List<Int> = [3, 8, 10, 12, 16, 19, 20, 38, 49]
+const five_numbers: List<Int> = [7, 18, 24, 36, 45]
+
+fn numbers(list: Shortlist) -> List<Int> { list.ids().map(id => id + 1) }
+
+// The keys for entering a message, either straight or through the dialog. Terminals differ in how
+// they end a pasted line.
+fn each_way_to_paste(text: Str) -> Text {
+  paste = pasted(text.replace("\n", each("\n", "\r", "\r\n")))
+  each(paste, "e{paste}\r")
+}
+
+test "a code is picked out of a message, whose words apply no clue" {
+  var arc = Player.new(:archivist)
+  screen = arc.press(
+    each(
+      pasted("For C2 and C3: 6N4T2-2262A-6SZAY."),
+      "evoilà 🙂 «6n4t2-2262a-6szay»\r",
+      "e6n4t 22262 a6szay\r",
+      pasted("6n4t 22262 a6szay"),
+    )
+  )
+  expect screen.contains("Code 1, received: 9 objects, 0 ruled out")
+  expect screen.contains("1 exchange,") and screen.contains("It's your turn")
+  expect numbers(arc.state.shown()) == nine_numbers and arc.state.dialog is none
+  expect not arc.state.game.has_card() and arc.state.game.applied == board.nothing_applied
+}
+
+test "a card and a list come in one message, and a reply's quoted codes are passed over" {
+  var arc = Player.new(:archivist)
+  first = each_way_to_paste("Morning! My card is {card}\n{nine}\nThat one serves C2 and C3.")
+  for _ in 0..2 {
+    screen = arc.press(first)
+    expect screen.contains("Board: ") and screen.count(" apply") == 4
+    for label in ["C1", "C2", "C3", "C4"] { expect screen.contains("  {label} ") }
+    expect screen.contains("Code 1, received") and screen.contains("1 exchange,")
+    expect numbers(arc.state.shown()) == nine_numbers
+  }
+
+  _ = arc.press("b234")
+  expect arc.send() == own_list
+  reply = arc.press(pasted("Here's C4 ({five})\n> For A2 to A4: {own_list}\n> > {nine}"))
+  expect reply.contains("Code 3, received") and numbers(arc.state.shown()) == five_numbers
+  expect reply.contains("3 exchanges") and reply.contains("It's your turn")
+
+  question = arc.press(pasted("Did you get {nine}? I have your {own_list}"))
+  expect question.contains("Code 1, received") and question.contains("3 exchanges")
+  expect arc.state.dialog is none
+}
+
+test "a message with only your own side's codes, or with none, is refused" {
+  var arc = Player.new(:archivist)
+  before = copy arc.state.game
+  for (text, problem) in [
+    ("Thanks for {own_card}!", "That code is from your own side."),
+    ("No code yet, sorry. Try me on 2027-01-09.", "No code was found."),
+    ("You sent {own_list}\nand {own_card}", "That code is from your own side."),
+    ("Thanks", "No code was found."),
+  ] {
+    expect arc.press(pasted(text)).contains(problem)
+    expect arc.press("\x1b").contains("0 exchanges") and arc.state.game == before
+  }
+}
+
+test "several lists are entered in order, and the last new one opens" {
+  var arc = Player.new(:archivist)
+  screen = arc.press(each_way_to_paste("{nine}, then {five}, and again {nine}"))
+  expect arc.state.game.exchanges.map(sent => numbers(sent.list)) == [nine_numbers, five_numbers]
+  expect screen.contains("Code 2, received: 5 objects") and screen.contains("2 exchanges")
+}
+
+test "a quoted card or list shows again only if it's last and nothing is new" {
+  (earlier, text, is_on_board, title) = each(
+    (card, "{nine}\n> {card}", false, "Code 1"),
+    (nine, "{card}\n> {nine}", true, "Catalog:"),
+    ("{card} {nine}", "{card}, {nine}", false, "Code 1"),
+    ("{card} {nine}", "{nine}, {card}", true, "Catalog:"),
+  )
+  var arc = Player.new(:archivist)
+  _ = arc.press(pasted(earlier))
+  (arc.state.page, arc.state.is_on_board) = (:catalog, false)
+  expect arc.press(pasted(text)).contains(title) and arc.state.is_on_board == is_on_board
+}
+
+test "the dialog keeps a code apart from the words next to it" {
+  var arc = Player.new(:archivist)
+  gap = each("\n", "\t", "\u{a0}", "\u{2028}", "\u{200b}", "\u{200e}", "\u{85}", "\x0b", "码")
+  _ = arc.press(each_way_to_paste("C2{gap}{nine}{gap}thanks"))
+  expect numbers(arc.state.shown()) == nine_numbers
+}
