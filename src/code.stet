@@ -183,9 +183,31 @@ pub fn problem_with(game: Seed, sender: Role, typed: Str) -> BadCode? {
 }
 
 // Whether this is one code, good or bad, with nothing around it. Anything else is a message.
-pub fn stands_alone(typed: Str) -> Bool {
-  typed.bytes.all(byte => is_allowed(byte))
-    and typed.bytes.filter_map(byte => digit_of(byte)).size == digit_count
+pub fn stands_alone(game: Seed, typed: Str) -> Bool {
+  if not typed.bytes.all(byte => is_allowed(byte)) { return false }
+
+  digits = typed.bytes.filter_map(byte => digit_of(byte))
+  digits.size == digit_count or has_extra_digit(game, digits)
+}
+
+// A digit in place of a space can make a code look like a message, as in "6 6N4T2-2262A-6SZAY".
+// It's still a typo. One that's added at either end is just a word.
+fn has_extra_digit(game: Seed, digits: [Digit]) -> Bool {
+  if digits.size != digit_count + 1 { return false }
+
+  for at in 1..digit_count {
+    rest = digits[..at] + digits[at + 1..]
+    if Role.all.any(sender => is_made_by(game, sender, rest)) { return true }
+  }
+
+  false
+}
+
+fn is_made_by(game: Seed, sender: Role, digits: [Digit]) -> Bool {
+  require digits.size == digit_count
+
+  list = unpack(digits)
+  digits == pack(list, seal(game, sender, list)) or digits == card_digits(game, sender)
 }
 
 // A code is always accepted, and restores exactly the shortlist that was sent.

@@ -210,7 +210,8 @@ pub fn Desk.send(edit self) {
 // Takes a code or a whole message. One that's refused stays in the dialog, to be corrected.
 pub fn Desk.enter_code(edit self, typed: Str) {
   trimmed = unicode.trim(typed)
-  (if code.stands_alone(trimmed) { @open_code(trimmed) } else { @open_message(trimmed) }) catch e {
+  is_one_code = code.stands_alone(@game.seed, trimmed)
+  (if is_one_code { @open_code(trimmed) } else { @open_message(trimmed) }) catch e {
     problem = match e {
       BadCode(bad) => bad.message
       Refusal(refusal) => refusal.message

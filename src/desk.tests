@@ -96,3 +96,16 @@ test "the dialog keeps a code apart from the words next to it" {
   _ = arc.press(each_way_to_paste("C2{gap}{nine}{gap}thanks"))
   expect numbers(arc.state.shown()) == nine_numbers
 }
+
+test "a typo that makes a spaced code look like a message is still refused" {
+  var arc = Player.new(:archivist)
+  before = copy arc.state.game
+  screen = arc.press(pasted(each("6 {nine}", "{nine} y", "U-{card}")))
+  expect screen.contains("A code has 15 letters and digits.") and arc.state.game == before
+}
+
+test "any other word of one character is ignored" {
+  var arc = Player.new(:archivist)
+  _ = arc.press(pasted(each("2 {nine}", "y {nine}", "{nine} x", "{nine} - 6", "6: {nine}")))
+  expect numbers(arc.state.shown()) == nine_numbers
+}
