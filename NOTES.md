@@ -25,7 +25,7 @@
 - If a message has nothing new, the last of your partner's codes in it opens again, for free.
 - A message with none of your partner's codes is refused, and stays in the dialog. The reason is that of its first bad code, or else that its codes are your own side's, or else that no code was found.
 - Hyphenated words such as "black-white-green" aren't reported as a bad code, unless they have a numeral or are all in capitals.
-- After `e`, a paste goes into the field, and waits for Enter.
+- After `e`, a paste goes into the field, and waits for Enter. But while a refusal is showing, a paste with 15 or more letters and digits takes the refused text's place, and is entered at once.
 - An exchange is one shortlist's code, and so is a turn. Objects travel only by code, on the partners' honor.
 - Either partner may begin. If both do, both codes count.
 - A partner's code can be entered at any time before the end. Your own side's is refused, and so is another seed's. The same goes for a card.

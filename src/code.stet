@@ -13,7 +13,7 @@ import ./facts { Role }
 import ./seed { Seed }
 import ./shortlist { Shortlist }
 
-const digit_count = 15
+pub const digit_count = 15
 const digits_per_block = 5
 
 type Digit = u64 where it < 32

@@ -244,7 +244,17 @@ fn Desk.open_message(edit self, text: Str) {
   if has_new_card { @is_on_board = true }
   if has_new_list { @open_page(:exchange(@game.exchanges.size - 1)) }
   if not has_new_card and not has_new_list { @open_code(last) }
-  @dialog = none
+  @dialog = notice_of(message.rejects_in(chosen, partner, text))
+}
+
+// Without this, a quoted list that opened could be taken for the one that was mistyped.
+fn notice_of(rejects: [message.Reject]) -> Dialog? {
+  first = try rejects.first()
+  more = if rejects.size == 1 { "" } else { ", and {rejects.size - 1} more" }
+  :notice(
+    "{first.written} was refused{more}.\n{first.problem.message}\n"
+      + "Your partner's good codes in that message still count."
+  )
 }
 
 pub fn Desk.ask_to_name(edit self) {

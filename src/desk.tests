@@ -109,3 +109,55 @@ test "any other word of one character is ignored" {
   _ = arc.press(pasted(each("2 {nine}", "y {nine}", "{nine} x", "{nine} - 6", "6: {nine}")))
   expect numbers(arc.state.shown()) == nine_numbers
 }
+
+const mistyped = "2426A-223J2-AHBLX"
+
+test "a bad code beside good ones is named, and costs nothing" {
+  (bad, rest, reason) = each(
+    (mistyped, "", "A character is mistyped."),
+    ("2426A-223J2-AHB1H", "", "Codes have only"),
+    ("32222-22222-8UJA9", "", "That code is garbled"),
+    (mistyped, "{own_list} 32222-22222-8UJA9", "and 1 more."),
+  )
+  var arc = Player.new(:archivist)
+  if each(true, false) { _ = arc.press(pasted(nine) + "\t") }
+  notice = arc.press(pasted("Here's C4: {bad} {rest}\n> {nine}"))
+  expect notice.contains("{bad} was refused") and notice.contains(reason)
+  screen = arc.press("\r")
+  expect screen.contains("Code 1, received: 9 objects") and screen.contains("1 exchange,")
+}
+
+test "a message with just a bad code of your partner's says what's wrong with it" {
+  var arc = Player.new(:archivist)
+  before = copy arc.state.game
+  screen = arc.press(pasted(each("C4: {mistyped}.", "> {own_list}\n{mistyped}")))
+  expect screen.contains("A character is mistyped. No turn was used.") and arc.state.game == before
+}
+
+test "hyphenated words aren't reported as a bad code" {
+  var arc = Player.new(:archivist)
+  expect arc.press(pasted("It's black-white-green")).contains("No code was found.")
+  expect arc.press("\x1b" + pasted("cards-{own_card}")).contains("from your own side")
+
+  _ = arc.press("\x1b" + pasted(each("Three-seven-eight {nine}", "these-lists-{nine}-serve-clues")))
+  expect numbers(arc.state.shown()) == nine_numbers and arc.state.dialog is none
+}
+
+test "a message that's pasted over a refusal takes its place" {
+  var arc = Player.new(:archivist)
+  expect arc.press(pasted("Thanks for {own_card}!")).contains("from your own side")
+  screen = arc.press(pasted("No code yet, sorry. Try me on 2027-01-09"))
+  expect screen.contains("No code was found.") and not screen.contains("Thanks")
+  expect screen.contains("0 exchanges") and not arc.state.game.has_card()
+
+  _ = arc.press(pasted("{card}\n{nine}") + each("", "\r"))
+  expect arc.state.game.has_card() and numbers(arc.state.shown()) == nine_numbers
+  expect arc.state.dialog is none
+}
+
+test "a refused message can be corrected, by keys or by a paste" {
+  var arc = Player.new(:archivist)
+  _ = arc.press(each_way_to_paste("Here's C4\n{mistyped}"))
+  _ = arc.press("\x7f" + each("H", pasted("H")) + "\r")
+  expect numbers(arc.state.shown()) == five_numbers
+}

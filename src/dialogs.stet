@@ -3,6 +3,7 @@ import extra/term_ui as ui
 import ./clue { clue_ids }
 import ./desk { CodeEntry, Desk, ListChoice }
 import ./hints
+import ./message
 import ./museum { ObjectId }
 import ./styles
 
@@ -48,6 +49,15 @@ fn clue_card(edit state: Desk) {
 }
 
 fn enter_code(edit state: Desk, take entry: CodeEntry) {
+  // Added to what was refused, a new message would get its blame, or run into its last word.
+  var is_replaced = false
+  ui.intercept_keys(event => {
+    :paste(typed) = event else return false
+    if entry.problem.is_empty() or message.is_fragment(typed) { return false }
+    (entry.typed, is_replaced) = (typed, true)
+    true
+  })
+
   ui.dialog("enter code", "Enter your partner's code", gap: 1, () => {
     is_submitted = ui.text_input("code", edit entry.typed, placeholder: "XXXXX-XXXXX-XXXXX")
     if not entry.problem.is_empty() {
@@ -57,7 +67,7 @@ fn enter_code(edit state: Desk, take entry: CodeEntry) {
     hints.show([("Enter", "open it"), ("Esc", "back")])
 
     state.dialog = :enter_code(entry)
-    if is_submitted { state.enter_code(entry.typed) }
+    if is_submitted or is_replaced { state.enter_code(entry.typed) }
     if ui.is_pressed(:escape) { state.dialog = none }
   })
 }

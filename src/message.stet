@@ -40,8 +40,42 @@ pub fn codes_in(text: Str) -> List<Str> {
   starts_in(text.bytes).map(start => text[start..start + code_size])
 }
 
+// It has too few letters and digits to hold a code.
+pub fn is_fragment(text: Str) -> Bool {
+  text.bytes.count(byte => is_block_byte(byte)) < code.digit_count
+}
+
+pub data Reject { written: Str, problem: BadCode }
+
+// The codes that are mistyped or for another seed, in order.
+pub fn rejects_in(game: Seed, sender: Role, text: Str) -> List<Reject> {
+  starts_in(text.bytes).filter_map(start => {
+    written = text[start..start + code_size]
+    problem = try code.problem_with(game, sender, written)
+    is_overlapped =
+      [-2, -1, 1, 2].any(blocks => is_real_at(game, text, start + blocks * block_step))
+    if problem is :own_side or is_overlapped or reads_as_words(written) { return none }
+    Reject { written, problem }
+  })
+}
+
+fn is_real_at(game: Seed, text: Str, start: Int) -> Bool {
+  is_code_at(text.bytes, start)
+    and Role.all.any(
+      sender => code.problem_with(game, sender, text[start..start + code_size]) is none
+    )
+}
+
+// "black-white-green" has a code's shape too.
+fn reads_as_words(written: Str) -> Bool {
+  not written.bytes.any(byte => byte.is_digit()) and written != written.upper_ascii()
+}
+
 // Why a message is refused, if it has none of `sender`'s codes.
 pub fn refusal(game: Seed, sender: Role, text: Str) -> BadCode {
-  problems = codes_in(text).filter_map(found => code.problem_with(game, sender, found))
-  problems.first_where(problem => problem is not :own_side) else problems.first() else :not_found
+  if rejects_in(game, sender, text).first() is some(reject) { return reject.problem }
+
+  has_own_code =
+    codes_in(text).any(found => code.problem_with(game, sender, found) is some(:own_side))
+  if has_own_code { :own_side } else { :not_found }
 }
