@@ -1,5 +1,6 @@
-// Pasting whole messages. The seed is "paper moon", and it's the Archivist who pastes.
+// Pasting whole messages. The codes are for "paper moon", as the Archivist sees them.
 import ./player { Player, pasted }
+import ./seed
 
 const card = "UNB4W-65MMT-EBMMC"
 const own_card = "SVKFD-LHP67-MAM7L"
@@ -160,4 +161,68 @@ test "a refused message can be corrected, by keys or by a paste" {
   _ = arc.press(each_way_to_paste("Here's C4\n{mistyped}"))
   _ = arc.press("\x7f" + each("H", pasted("H")) + "\r")
   expect numbers(arc.state.shown()) == five_numbers
+}
+
+type Pick = Int where 0 <= it < 4
+type Piece = their_card | their_list(Pick) | my_card | my_list(Pick) | typo(Pick) | other_seed(Pick)
+
+table Filler | text: Str {
+  space      | " "
+  stop       | "."
+  dash       | "-"
+  quote      | "\r\n> "
+  clues      | " serves C2, C3 and 4: "
+  script     | "码🙂"
+  words      | " (never-ready-again) "
+}
+
+fn written(piece: Piece, current: Game) -> Text {
+  (chosen, mine, theirs) = (current.seed, current.role, current.role.partner())
+  match piece {
+    :their_card => code.encode_card(chosen, theirs)
+    :their_list(pick) => code.encode(chosen, theirs, just(pick))
+    :my_card => current.clue_card()
+    :my_list(pick) => code.encode(chosen, mine, just(pick))
+    :typo(pick) => "Z" + code.encode(chosen, theirs, just(pick))[1..]
+    :other_seed(pick) =>
+      code.encode(seed.Seed.parse("moon") else panic("no words"), theirs, just(pick))
+  }
+}
+
+fn just(id: ObjectId) -> Shortlist { Shortlist.matching(other => other == id) }
+
+// The model enters the partner's new codes by hand, or else the last of their old ones.
+test "drawn messages leave the desk as entering their codes one by one does" (
+  role: facts.Role,
+  messages: List<List<(Filler, Piece, Bool)>>,
+) {
+  var pasting = Player.new(role).state
+  var by_hand = copy pasting, seen = List<Piece>()
+  for pieces in messages {
+    var text = ""
+    for (filler, piece, is_lower) in pieces {
+      one = written(piece, pasting.game)
+      text.add(filler.text + if is_lower { one.lower_ascii() } else { one })
+    }
+
+    pasting.enter_code("Hi{text}!")
+
+    theirs = pieces.map(part => part.1).filter(piece => piece is :their_card | :their_list(_))
+    var entered = List<Piece>()
+    for piece in theirs {
+      if not seen.has(piece) { entered.push(piece) }
+      seen.push_unique(piece)
+    }
+
+    if entered.is_empty() { entered.extend(theirs.last_items(1)) }
+    for piece in entered { by_hand.enter_code(written(piece, by_hand.game)) }
+
+    expect pasting == Desk { ..by_hand, dialog: pasting.dialog }
+    expect (pasting.dialog is some(:enter_code(_))) == theirs.is_empty()
+    has_bad_code = pieces.any(part => part.1 is :typo(_) | :other_seed(_))
+    expect (pasting.dialog is none) == (not theirs.is_empty() and not has_bad_code)
+
+    (pasting.page, pasting.is_on_board) = (:catalog, false)
+    (by_hand.page, by_hand.is_on_board) = (:catalog, false)
+  }
 }
