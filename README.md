@@ -18,6 +18,8 @@ It looks best at 80 by 24 or larger, and needs 51 columns to show a whole code. 
 
 A value is out while an applied clue or your own mark rules it out, and the line under the filters gives every reason for the selected one. You can also play without cards, by messaging your clues and marking values with `x`.
 
+You can paste or type your partner's whole message wherever a code goes, on one line or several and in any language. In a message, a code is written as the game shows it: three blocks of five letters and digits joined by dashes (`-`), in either case, with no digit or letter from A to Z touching either end. Everything else is ignored, and the words never apply a clue. A code with nothing around it may be spaced in any way. Your partner's new codes are all entered, in order, and your own and any that you've entered are passed over. If nothing is new, the last of theirs opens again. If a code is mistyped or for another seed, the game says so, and the good ones still count.
+
 You take turns, and can't send the same list twice: if two clues name one group, its code serves for both. A code for each of six groups makes seven exchanges in all, but par is four or five: work out which clues can share a code, and who should begin. Beating par takes luck or nerve.
 
 | Key | Does |
@@ -32,7 +34,7 @@ You take turns, and can't send the same list twice: if two clues name one group,
 | x, r | in a filter, put your own mark on a value or take it off, or clear your marks there |
 | Space | shortlist an object, or in a filter all five with that value; again to take them off |
 | a, c | make the shortlist just what's left on this page, or clear it |
-| s, e | send the shortlist, or enter your partner's code or card (pasting one works too) |
+| s, e | send the shortlist, or enter your partner's code, card or whole message (pasting works without `e` too) |
 | n | name the selected object |
 | ?, q | help, quit |
 

@@ -30,7 +30,7 @@ fn sections(role: Role) {
   )
   section(
     "Apply",
-    "e opens your partner's code. b turns to the board of their clues, and back. There 1 to 4 "
+    "Paste a code or a whole message, or press e. b turns to the board and back. There 1 to 4 "
       + "apply or undo a clue, and a group clue asks for its list. In a filter (← →), x is your "
       + "own mark, the numbers count the open page, and the line below says why a value is out.",
   )

@@ -209,5 +209,6 @@ test "the help fits on the screen, and closes again" {
   var ann = Player.new(each(Role.all))
   screen = ann.press("?")
   expect screen.contains("The aim") and screen.contains("begin.") and not screen.contains("┃")
+  expect screen.contains("Paste a code or a whole message")
   expect ann.press("\r ").contains("★ 1")
 }

@@ -20,14 +20,14 @@ fn press(terminal: net.Conn, edit screen: tui.Pane, keys: Str, expected: Str) ->
 
 // Starts the program, takes each step of keys and expected text, and quits. Returns the last
 // screen.
-fn sit_down(steps: [(Text, Text)]) -> Text {
+fn sit_down(steps: [(Text, Text)], state_folder: Setting = "state") -> Text {
   program = settings.program("PROGRAM") else panic("PROGRAM isn't set")
   options = exec.Start {
     input: :terminal,
     output: :terminal,
     rows: 24,
     columns: 80,
-    settings: [exec.EnvVar { name: "XDG_STATE_HOME", value: "state" }],
+    settings: [exec.EnvVar { name: "XDG_STATE_HOME", value: state_folder }],
     input_permit: exec.any_input(),
   }
 
@@ -61,8 +61,27 @@ fn play_on_board() {
   _ = sit_down([("blue heron{down}{down}\r", "1 exchange"), ("\t", "18 of 50 left")])
 }
 
+// The long message is about 800 KB, and quotes its codes 10,000 times.
+fn paste_messages() {
+  quote = "\r> Voilà 🙂 UNB4W-65MMT-EBMMC, 6N4T2-2262A-6SZAY. Thanks for SVKFD-LHP67-MAM7L!"
+  screen = sit_down(
+    [
+      ("paper moon{down}{down}\r", "The aim"),
+      ("\r{pasted("No code yet.\r".repeat(10_000))}", "No code was found"),
+      (
+        pasted("Here's C4 (2426A-223J2-AHBLH){quote.repeat(10_000)}"),
+        "Code 2, received: 9 objects",
+      ),
+      ("e{pasted("Again:\r2426a-223j2-ahblh.")}\r", "Code 1, received: 5 objects"),
+    ],
+    "messages",
+  )
+  if not screen.contains("Board: ") or not screen.contains("2 exchanges") { panic("{screen}") }
+}
+
 fn main() {
   play_on_board()
+  paste_messages()
   sent = code_on(sit_down([
     ("paper moon{down}\r", "The aim"),
     ("\r{down.repeat(24)} s\r", "1 exchange"),
