@@ -16,7 +16,7 @@ import ./shortlist { Shortlist }
 pub const digit_count = 15
 const digits_per_block = 5
 
-type Digit = u64 where it < 32
+pub type Digit = u64 where it < 32
 type Digits = [Digit; digit_count]
 
 pub table BadCode | message: Str {
@@ -103,7 +103,7 @@ fn unpack(digits: [Digit]) -> Shortlist {
   Shortlist { bits }
 }
 
-spec fn digits_in(typed: [u8]) -> [Digit] { typed.filter_map(byte => digit_of(byte)) }
+pub spec fn digits_in(typed: [u8]) -> [Digit] { typed.filter_map(byte => digit_of(byte)) }
 
 fn write_digits(digits: [Digit]) -> Text {
   claim digits_in(result.bytes) == digits
@@ -118,7 +118,7 @@ fn write_digits(digits: [Digit]) -> Text {
   written
 }
 
-spec fn is_well_formed(typed: [u8]) -> Bool {
+pub spec fn is_well_formed(typed: [u8]) -> Bool {
   (every byte in typed { is_allowed(byte) })
     and digits_in(typed).size == digit_count
     and digits_in(typed).sum() % 32 == 0
@@ -138,6 +138,7 @@ fn read_digits(typed: Str) -> List<Digit> {
 
 pub fn encode(game: Seed, sender: Role, list: Shortlist) -> Text {
   claim is_well_formed(result.bytes) and has_firm_ends(result.bytes)
+  claim is_real(game, digits_in(result.bytes))
 
   write_digits(pack(list, seal(game, sender, list)))
 }
@@ -145,6 +146,7 @@ pub fn encode(game: Seed, sender: Role, list: Shortlist) -> Text {
 pub fn encode_card(game: Seed, sender: Role) -> Text {
   claim is_well_formed(result.bytes) and has_firm_ends(result.bytes)
   claim digits_in(result.bytes) == card_digits(game, sender)
+  claim is_real(game, digits_in(result.bytes))
 
   write_digits(card_digits(game, sender))
 }
@@ -177,6 +179,9 @@ pub fn decode(game: Seed, sender: Role, typed: Str) -> Shortlist {
 
 // Why this is neither `sender`'s card nor one of their shortlists, or none if it's either.
 pub fn problem_with(game: Seed, sender: Role, typed: Str) -> BadCode? {
+  claim (result is none) == (is_card(game, sender, typed) or decode(game, sender, typed) succeeds)
+  claim if result is none { is_well_formed(typed.bytes) }
+
   if is_card(game, sender, typed) { return none }
   _ = decode(game, sender, typed) catch bad { return bad }
   none
@@ -184,6 +189,8 @@ pub fn problem_with(game: Seed, sender: Role, typed: Str) -> BadCode? {
 
 // Whether this is one code, good or bad, with nothing around it. Anything else is a message.
 pub fn stands_alone(game: Seed, typed: Str) -> Bool {
+  claim if is_well_formed(typed.bytes) { result }
+
   if not typed.bytes.all(byte => is_allowed(byte)) { return false }
 
   digits = typed.bytes.filter_map(byte => digit_of(byte))
@@ -193,14 +200,24 @@ pub fn stands_alone(game: Seed, typed: Str) -> Bool {
 // A digit in place of a space can make a code look like a message, as in "6 6N4T2-2262A-6SZAY".
 // It's still a typo. One that's added at either end is just a word.
 fn has_extra_digit(game: Seed, digits: [Digit]) -> Bool {
+  claim result
+    == (digits.size == digit_count + 1
+      and any at in 1..digit_count { is_real(game, digits[..at] + digits[at + 1..]) })
+
   if digits.size != digit_count + 1 { return false }
 
   for at in 1..digit_count {
-    rest = digits[..at] + digits[at + 1..]
-    if Role.all.any(sender => is_made_by(game, sender, rest)) { return true }
+    if is_real(game, digits[..at] + digits[at + 1..]) { return true }
   }
 
   false
+}
+
+// Whether these are the digits of a card or a shortlist of this seed, from either side.
+fn is_real(game: Seed, digits: [Digit]) -> Bool {
+  require digits.size == digit_count
+
+  is_made_by(game, :conservator, digits) or is_made_by(game, :archivist, digits)
 }
 
 fn is_made_by(game: Seed, sender: Role, digits: [Digit]) -> Bool {
@@ -267,6 +284,14 @@ spec fn is_alphanumeric(byte: u8) -> Bool { byte is '0'..='9' | 'A'..='Z' | 'a'.
 
 // It has fewer letters and digits than a code, whatever else it has.
 pub spec fn is_too_short(typed: [u8]) -> Bool { typed.count(byte => is_alphanumeric(byte)) < 15 }
+
+// It has more of a code's characters than a code does.
+pub spec fn is_too_long(typed: [u8]) -> Bool { digits_in(typed).size > digit_count }
+
+// Some stretch of it would pass a code's check digit.
+pub spec fn holds_code(text: [u8]) -> Bool {
+  any start in 0..=text.size - 17 { is_well_formed(text[start..start + 17]) }
+}
 
 // It has no dash or space at either end.
 pub spec fn has_firm_ends(typed: [u8]) -> Bool {

@@ -55,6 +55,7 @@ pub proof fn trimmed_typo_is_ill_formed(sent: [u8], typed: Str, at: Int) {
   require has_any_typo(sent, typed.bytes, at)
 
   claim not is_well_formed(unicode.trim(typed).bytes)
+  claim unicode.trim(typed).bytes == typed.bytes or digits_in(unicode.trim(typed).bytes).size < 15
 
   end = at + 1 + typed.size - sent.size
   if is_ink(typed.bytes[0]) and is_ink(typed.bytes[typed.size - 1]) {
@@ -70,9 +71,104 @@ pub proof fn trimmed_typo_is_ill_formed(sent: [u8], typed: Str, at: Int) {
 
 pub proof fn trimmed_short_code_is_ill_formed(typed: Str) {
   claim if is_too_short(typed.bytes) { not is_well_formed(unicode.trim(typed).bytes) }
+  claim if is_too_short(typed.bytes) { digits_in(unicode.trim(typed).bytes).size < 15 }
 
   trimming_adds_no_digits(typed)
   digits_are_alphanumeric(typed.bytes)
+}
+
+pub proof fn short_text_holds_no_code(text: [u8]) {
+  claim if digits_in(text).size < 15 { not holds_code(text) }
+
+  prove every start in 0..=text.size - 17 {
+    digits_in(text[start..start + 17]).size <= digits_in(text).size
+  } by {
+    digits_by_thirds(text, start, start + 17)
+  }
+}
+
+proof fn digits_by_thirds(text: [u8], start: Int, end: Int) {
+  require 0 <= start <= end <= text.size
+
+  claim digits_in(text)
+    == digits_in(text[..start]) + digits_in(text[start..end]) + digits_in(text[end..])
+}
+
+// A typo can't turn a code into a message with a code in it, unless it adds a digit.
+pub proof fn typo_holds_no_code(sent: [u8], typed: [u8], at: Int) {
+  require is_well_formed(sent), has_firm_ends(sent), has_any_typo(sent, typed, at)
+
+  claim is_too_long(typed) or not holds_code(typed)
+
+  prove every start in 0..=typed.size - 17 {
+    is_too_long(typed) or not is_well_formed(typed[start..start + 17])
+  } by {
+    stretch_of_typo_is_ill_formed(sent, typed, at, start, start + 17)
+  }
+}
+
+// A well-formed stretch would have all of the digits, and so reach both ends.
+proof fn stretch_of_typo_is_ill_formed(sent: [u8], typed: [u8], at: Int, start: Int, end: Int) {
+  require is_well_formed(sent), has_firm_ends(sent), has_any_typo(sent, typed, at)
+  require 0 <= start <= end <= typed.size
+
+  claim is_too_long(typed) or not is_well_formed(typed[start..end])
+
+  any_typo_is_ill_formed(sent, typed, at)
+  digits_by_thirds(typed, start, end)
+  digits_around(sent, at)
+  if digit_of(typed[0]) is not none and digit_of(typed[typed.size - 1]) is not none {
+    if start > 0 { digits_around(typed[..start], 0) }
+    if end < typed.size { digits_around(typed[end..], typed.size - end - 1) }
+  } else {
+    prove at == 0 or at == sent.size - 1
+    if has_one_typo(sent, typed, at) {
+      digits_around(typed, at)
+    } else {
+      no_digits_in(typed, at, at + 1 + typed.size - sent.size)
+    }
+
+    prove digits_in(typed).size < 15
+  }
+}
+
+// A story calls this to learn that the seal's hash returns, which a claim only supposes.
+pub fn is_from_seed(game: Seed, sent: Str) -> Bool {
+  digits = read_digits(sent) catch _ { return false }
+  is_real(game, digits)
+}
+
+// `typed` is a code with these digits, and one more somewhere between its ends.
+spec fn has_digit_added(digits: [Digit], typed: [u8]) -> Bool {
+  (every byte in typed { is_allowed(byte) })
+    and digits_in(typed).size == digit_count + 1
+    and any at in 1..digit_count {
+      digits_in(typed)[..at] + digits_in(typed)[at + 1..] == digits
+    }
+}
+
+pub proof fn long_typo_adds_one_digit(sent: [u8], typed: [u8], at: Int) {
+  require is_well_formed(sent), has_firm_ends(sent), has_any_typo(sent, typed, at)
+
+  claim if is_too_long(typed) { has_digit_added(digits_in(sent), typed) }
+
+  if is_too_long(typed) {
+    digits_around(sent, at)
+    if not has_one_typo(sent, typed, at) {
+      no_digits_in(typed, at, at + 1 + typed.size - sent.size)
+    }
+
+    prove has_one_typo(sent, typed, at)
+    digits_around(typed, at)
+    prove digit_of(sent[at]) is none and digit_of(typed[at]) is not none
+    digits_around(sent[..at], 0)
+    digits_around(sent[at + 1..], sent.size - at - 2)
+    digits_by_thirds(sent, at, at + 1)
+    digits_by_thirds(typed, at, at + 1)
+    place = digits_in(sent[..at]).size
+    prove 1 <= place < 15
+    prove digits_in(typed)[..place] + digits_in(typed)[place + 1..] == digits_in(sent)
+  }
 }
 
 proof fn digits_are_alphanumeric(typed: [u8]) {

@@ -233,6 +233,8 @@ fn Desk.open_code(edit self, typed: Str) {
 
 // Replies quote earlier messages, so a code that's been entered opens only if nothing is new.
 fn Desk.open_message(edit self, text: Str) {
+  claim if not code.holds_code(text.bytes) { fails and identical(self, old self) }
+
   (chosen, partner) = (@game.seed, @game.role.partner())
   codes = message.codes_in(text)
   last = codes.last_where(found => code.problem_with(chosen, partner, found) is none)

@@ -133,15 +133,31 @@ pub fn refuses_typo(
     sender.code_on_page() else return proof_only(true)
   }
 
+  if not code.is_from_seed(sender.game.seed, sent) { return proof_only(false) }
+
   trimmed = unicode.trim(typed)
   spec is_code = code.is_copy_of(sent.bytes, meant.bytes) and code.has_firm_ends(meant.bytes)
   spec is_bare_typo = code.has_any_typo(meant.bytes, typed.bytes, at)
   spec is_padded_typo = code.has_any_typo(meant.bytes, trimmed.bytes, at)
-  spec is_typo = (is_code and (is_bare_typo or is_padded_typo)) or code.is_too_short(typed.bytes)
+
+  // With a digit added, another seed's code can be a word and one of this seed's.
+  spec may_be_message = sender.game.seed != receiver.game.seed and code.is_too_long(trimmed.bytes)
+  spec is_typo = (is_code and (is_bare_typo or is_padded_typo) and not may_be_message)
+    or code.is_too_short(typed.bytes)
   proof code.copy_reads_alike(sent.bytes, meant.bytes)
   proof if is_code and is_bare_typo { code.trimmed_typo_is_ill_formed(meant.bytes, typed, at) }
   proof code.any_typo_is_ill_formed(meant.bytes, trimmed.bytes, at)
   proof code.trimmed_short_code_is_ill_formed(typed)
+  proof code.short_text_holds_no_code(trimmed.bytes)
+  proof if is_code and code.has_any_typo(meant.bytes, trimmed.bytes, at) {
+    code.typo_holds_no_code(meant.bytes, trimmed.bytes, at)
+    code.long_typo_adds_one_digit(meant.bytes, trimmed.bytes, at)
+  }
+
+  is_alone = code.stands_alone(receiver.game.seed, trimmed)
+  prove if is_typo {
+    not code.is_well_formed(trimmed.bytes) and (is_alone or not code.holds_code(trimmed.bytes))
+  }
 
   before = copy receiver
   receiver.enter_code(typed)

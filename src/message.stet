@@ -26,6 +26,13 @@ fn is_code_at(text: [u8], start: Int) -> Bool {
 }
 
 fn starts_in(text: [u8]) -> List<Size> {
+  claim every start in result { is_code_at(text, start) }
+  claim every start in 0..text.size {
+    if is_code_at(text, start) { result.has(start) }
+  }
+
+  claim every at in 1..result.size { result[at - 1] < result[at] }
+
   var starts = List<Size>()
   for start in 0..text.size {
     if is_code_at(text, start) { starts.push(start) }
@@ -37,6 +44,10 @@ fn starts_in(text: [u8]) -> List<Size> {
 // All that's written like a code, in order, whether or not it's a good one. Two may overlap, as in
 // "lists-6N4T2-2262A-6SZAY".
 pub fn codes_in(text: Str) -> List<Str> {
+  claim every found in result {
+    if code.is_well_formed(found.bytes) { code.holds_code(text.bytes) }
+  }
+
   starts_in(text.bytes).map(start => text[start..start + code_size])
 }
 
