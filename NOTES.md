@@ -16,7 +16,7 @@
 9. With all four of my partner's clues applied, each group clue to a list that serves it, and no marks of my own, my catalog holds exactly the objects that fit those four.
 10. Undoing a clue brings back just the values that nothing else rules out.
 11. Pasting a message leaves me with the same lists, card, score and turn as entering my partner's codes from it one by one.
-12. A code with nothing around it is accepted however it's spaced, with the same result as before there were messages.
+12. Whatever was accepted before there were messages is still accepted, with the same result.
 
 ## Other rules
 - A seed is any text that isn't blank. Case, extra spaces and how an accent is encoded don't matter, apart from the Turkish i. Invisible characters and punctuation do, so ' and ’ differ.

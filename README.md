@@ -46,12 +46,14 @@ The proofs cover the rules of play, and not the code that reads keys, draws the 
 - Sending a new shortlist on your turn gives a code. While you're both playing the same seed, your partner's side accepts it and opens exactly the shortlist that you had, whatever its case, dashes and spaces, or the whitespace around it.
 - A send either opens a notice and changes nothing else, or gives a code and ends your turn. Entering that code makes it your partner's turn, and adds one to each score.
 - Your partner's side accepts your card in any case or spacing, however often or late. It shows exactly your clues, and leaves the turn, the score and what's applied as they were.
+- While you're both playing the same seed, your partner gets your code or card wherever it's written in a message, in either case. The one exception is under Limits.
+- A message leaves you with the same lists, card, score and turn as entering the partner's codes that were found in it one by one. It applies no clue, and changes no mark and nothing on your shortlist. If none was found, the game doesn't change. That they're found in order is only tested.
 - A list serves a group clue exactly when it has that clue's whole group, and nothing but whole groups that may share it. Only "Nothing" clues about the same fact may share.
 - With all four of your partner's clues applied, each group clue to a list that serves it, and no marks of your own, your catalog holds exactly the objects that fit those four.
 - A clue is only ever applied once it's on your board, and a group clue only to a list that you received. Applying or undoing one changes nothing else in the game, and undoing brings back just the values that nothing else rules out.
 - Marking a value changes only your own mark on it, and no mark at all if a clue rules the value out.
-- A shortlist's code or a card with any one character replaced by another is refused, however it was cased or spaced, and nothing changes but the dialog. The other case of a letter, or a space for a dash, doesn't count as another. Anything with fewer than 15 letters and digits is refused in the same way.
-- Your own side's code or card is refused, and any refused code changes nothing in the game.
+- A shortlist's code or a card of your seed, entered alone with any one character replaced by another, is refused, however it was cased or spaced, and nothing changes but the dialog. The other case of a letter, or a space for a dash, doesn't count as another. Anything with fewer than 15 letters and digits is refused in the same way.
+- Your own side's code or card is refused when it's entered alone, and any refused code changes nothing in the game.
 - No code is counted twice, and you never send twice in a row. However codes cross, come late or come twice, once they've all been entered your scores agree and it's someone's turn.
 - The puzzle depends on the seed alone. Your game holds your half of it, which has your clues and just your two facts about each object.
 - Each of you has four clues. You can see any group that one of yours names, and the answer is never in that group.
@@ -67,10 +69,13 @@ The proofs cover the rules of play, and not the code that reads keys, draws the 
 - Case, spacing and the encoding of accents don't change a seed.
 - The clues' words mean what the program checks, and par can be made. Two scripted players solve 30 puzzles by reading their screens, both with cards and without.
 - The keys and the screen. On drawn keys, the objects, tallies, board, reasons and turn agree with a plain model, and your partner's facts never show before the end, apart from the groups that their card names. Naming is tried on all 50 objects of one puzzle, and its warnings on examples.
+- Which page a message opens, that your own and mistyped codes in one are passed over, and what the game says of them. Drawn messages agree with entering their codes by hand.
 - A code with a letter or digit doubled or swapped with the next, or a code or card for another seed, is refused. The last two rest on a 19-bit seal.
 - Every move is saved. Drawn games come back the same on every page after a quit, a signal, a kill or a power cut, and a send is tried with simulated crashes and disk faults. There are also tests of a full disk, several windows at once and a damaged file.
 
 **Limits**
 - The Turkish i and invisible characters make other seeds. "ışık" and "IŞIK" give different museums, and so does a direction mark that's copied from a message. Compare your museums' names.
 - About one in 500,000 swaps of neighboring characters passes as another shortlist's code. So does about one in 500,000 of another seed's codes or cards.
+- A message that's just a code and one more letter or digit is refused if it could be a typo of a code, as `6 6N4T2-2262A-6SZAY` could. Add a word or a full stop, and it's accepted.
+- In a message, a code that has lost a character or a dash counts as words, so the game doesn't point it out.
 - A saved file has no checksum, so damage that leaves it a legal game goes unnoticed.

@@ -15,4 +15,5 @@ limits src/main.stet
   only src/saves may use src/game.Game.record
   // The partner's clues show only once their card has been entered.
   only src/game may use src/code.encode_card
+  only src/code may use src/code.card_digits
   only src/saves may use src/game.Game.record_card

@@ -17,7 +17,7 @@ pub const digit_count = 15
 const digits_per_block = 5
 
 pub type Digit = u64 where it < 32
-type Digits = [Digit; digit_count]
+pub type Digits = [Digit; digit_count]
 
 pub table BadCode | message: Str {
   stray_character | "Codes have only letters and digits, and never 0, 1, I or O."
@@ -84,7 +84,7 @@ fn pack(list: Shortlist, sealed: u64) -> Digits {
 
 // A hash stands in for the shortlist. Its seal is off by one bit, so that no shortlist has this
 // code.
-fn card_digits(game: Seed, sender: Role) -> Digits {
+pub fn card_digits(game: Seed, sender: Role) -> Digits {
   claim result != pack(unpack(result), seal(game, sender, unpack(result)))
   claim result.sum() % 32 == 0
   claim result[10] % 2 == Int(sender)
@@ -108,9 +108,19 @@ pub spec fn digits_in(typed: [u8]) -> [Digit] { typed.filter_map(byte => digit_o
 fn write_digits(digits: [Digit]) -> Text {
   claim digits_in(result.bytes) == digits
   claim every byte in result.bytes { is_allowed(byte) }
+  claim if digits.size == digit_count { has_blocks(result.bytes) }
 
   var written = ""
   for at, digit in digits {
+    invariant written.size == at + max(at - 1, 0) / digits_per_block
+    invariant every place in 0..written.size {
+      if place % 6 == 5 {
+        written.bytes[place] == '-'
+      } else {
+        is_alphanumeric(written.bytes[place])
+      }
+    }
+
     if at > 0 and at % digits_per_block == 0 { written.push('-') }
     written.push(symbol(digit))
   }
@@ -138,7 +148,7 @@ fn read_digits(typed: Str) -> List<Digit> {
 
 pub fn encode(game: Seed, sender: Role, list: Shortlist) -> Text {
   claim is_well_formed(result.bytes) and has_firm_ends(result.bytes)
-  claim is_real(game, digits_in(result.bytes))
+  claim is_real(game, digits_in(result.bytes)) and has_blocks(result.bytes)
 
   write_digits(pack(list, seal(game, sender, list)))
 }
@@ -146,7 +156,7 @@ pub fn encode(game: Seed, sender: Role, list: Shortlist) -> Text {
 pub fn encode_card(game: Seed, sender: Role) -> Text {
   claim is_well_formed(result.bytes) and has_firm_ends(result.bytes)
   claim digits_in(result.bytes) == card_digits(game, sender)
-  claim is_real(game, digits_in(result.bytes))
+  claim is_real(game, digits_in(result.bytes)) and has_blocks(result.bytes)
 
   write_digits(card_digits(game, sender))
 }
@@ -168,6 +178,7 @@ pub fn decode(game: Seed, sender: Role, typed: Str) -> Shortlist {
   claim if not is_well_formed(typed.bytes) { fails }
   claim if succeeds { digits_in(typed.bytes)[10] % 2 == Int(sender) }
   claim if typed.bytes.any(byte => byte >= 128) { fails }
+  claim if succeeds { result == list_in(typed.bytes) }
 
   digits = read_digits(typed)
   list = unpack(digits)
@@ -190,6 +201,13 @@ pub fn problem_with(game: Seed, sender: Role, typed: Str) -> BadCode? {
 // Whether this is one code, good or bad, with nothing around it. Anything else is a message.
 pub fn stands_alone(game: Seed, typed: Str) -> Bool {
   claim if is_well_formed(typed.bytes) { result }
+  claim if result {
+    every byte in typed.bytes { is_alphanumeric(byte) or byte is '-' | ' ' }
+  }
+
+  claim if result {
+    digits_in(typed.bytes).size == 15 or has_extra_digit(game, digits_in(typed.bytes))
+  }
 
   if not typed.bytes.all(byte => is_allowed(byte)) { return false }
 
@@ -280,7 +298,27 @@ pub spec fn has_any_typo(sent: [u8], typed: [u8], at: Int) -> Bool {
   has_one_typo(sent, typed, at) or has_foreign_typo(sent, typed, at)
 }
 
+// The shortlist in a code, whoever sealed it.
+pub spec fn list_in(typed: [u8]) -> Shortlist {
+  if digits_in(typed).size == digit_count { unpack(digits_in(typed)) } else { Shortlist {} }
+}
+
 spec fn is_alphanumeric(byte: u8) -> Bool { byte is '0'..='9' | 'A'..='Z' | 'a'..='z' }
+
+// Three blocks of five letters and digits, joined by dashes.
+pub spec fn has_blocks(written: [u8]) -> Bool {
+  written.size == 17 and every at in 0..17 {
+    if at == 5 or at == 11 { written[at] == '-' } else { is_alphanumeric(written[at]) }
+  }
+}
+
+// A message has those blocks at `start`, and no other letter or digit touches them.
+pub spec fn is_written_at(text: [u8], start: Int) -> Bool {
+  0 <= start <= text.size - 17
+    and has_blocks(text[start..start + 17])
+    and (start == 0 or not is_alphanumeric(text[start - 1]))
+    and (start + 17 == text.size or not is_alphanumeric(text[start + 17]))
+}
 
 // It has fewer letters and digits than a code, whatever else it has.
 pub spec fn is_too_short(typed: [u8]) -> Bool { typed.count(byte => is_alphanumeric(byte)) < 15 }

@@ -138,6 +138,9 @@ pub fn is_from_seed(game: Seed, sent: Str) -> Bool {
   is_real(game, digits)
 }
 
+// Likewise for a card's hash. It gives nothing back, since only the game may make a card.
+pub fn hash_card(game: Seed, sender: Role) { _ = card_digits(game, sender) }
+
 // `typed` is a code with these digits, and one more somewhere between its ends.
 spec fn has_digit_added(digits: [Digit], typed: [u8]) -> Bool {
   (every byte in typed { is_allowed(byte) })

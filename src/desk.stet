@@ -234,11 +234,26 @@ fn Desk.open_code(edit self, typed: Str) {
 // Replies quote earlier messages, so a code that's been entered opens only if nothing is new.
 fn Desk.open_message(edit self, text: Str) {
   claim if not code.holds_code(text.bytes) { fails and identical(self, old self) }
+  claim @game.seed == old @game.seed and @game.role == old @game.role
+  claim @game.applied == old @game.applied and @game.named == old @game.named
+  claim @crossed_out == old @crossed_out and @shortlist == old @shortlist
+  claim if fails and old @game.named is none {
+    identical(self, old self)
+      and message.codes_from(@game.seed, @game.role.partner(), text).is_empty()
+  }
+
+  claim if succeeds and old @game.named is none {
+    game.has_entered(
+      old @game,
+      @game,
+      code.card_digits(@game.seed, @game.role.partner()),
+      message.codes_from(@game.seed, @game.role.partner(), text),
+    )
+  }
 
   (chosen, partner) = (@game.seed, @game.role.partner())
-  codes = message.codes_in(text)
-  last = codes.last_where(found => code.problem_with(chosen, partner, found) is none)
-    else fail message.refusal(chosen, partner, text)
+  codes = message.codes_from(chosen, partner, text)
+  last = codes.last() else fail message.refusal(chosen, partner, text)
 
   (had_card, had_count) = (@game.has_card(), @game.exchanges.size)
   @game.receive_each(codes)

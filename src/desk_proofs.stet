@@ -170,6 +170,130 @@ pub fn refuses_typo(
   )
 }
 
+// Wherever your code or card is written in a message, in either case, your partner gets it.
+pub fn delivers_in_message(
+  sender: Desk,
+  edit receiver: Desk,
+  is_card: Bool,
+  typed: Str,
+  start: Size,
+) -> ProofOnly<Bool> fails nothing {
+  claim result
+
+  sent = if is_card {
+    sender.game.clue_card()
+  } else {
+    sender.code_on_page() else return proof_only(true)
+  }
+
+  (chosen, role, list) = (copy receiver.game.seed, receiver.game.role.partner(), sender.shown())
+  text = unicode.trim(typed)
+  if not are_playing_together(sender, receiver) or code.stands_alone(chosen, text) {
+    return proof_only(true)
+  }
+
+  written = text.slice(start, start + sent.size) else return proof_only(true)
+  spec is_there =
+    code.is_written_at(text.bytes, start) and code.is_copy_of(sent.bytes, written.bytes)
+  proof code.copy_reads_alike(sent.bytes, written.bytes)
+  code.hash_card(chosen, role)
+  spec card = code.card_digits(chosen, role)
+  is_good = code.problem_with(chosen, role, written) is none
+  prove if is_there { is_good }
+  prove if is_there { is_card == (code.digits_in(written.bytes) == card) }
+  prove if is_there and not is_card { code.list_in(written.bytes) == list }
+  (shaped, codes) = (message.codes_in(text), message.codes_from(chosen, role, text))
+  prove if is_there { shaped.has(written) }
+  prove if is_there { codes.has(written) }
+
+  spec before = receiver.game
+  receiver.enter_code(typed)
+  prove game.has_entered(before, receiver.game, card, codes)
+  prove if is_there and is_card { receiver.game.has_card() }
+  prove if is_there and not is_card {
+    receiver.game.exchanges.has(game.Exchange { sender: role, list })
+  }
+
+  proof_only(
+    if is_there and is_card {
+      receiver.game.partner_clues == sender.game.half.clues
+    } else if is_there {
+      receiver.game.exchanges.has(game.Exchange { sender: role, list })
+    } else {
+      true
+    }
+  )
+}
+
+// A message leaves you with the same lists, card, score and turn as entering your partner's codes
+// from it one by one. Its words apply no clue, and change no mark.
+pub fn enters_one_by_one(edit pasting: Desk, typed: Str) -> ProofOnly<Bool> fails nothing {
+  claim result
+
+  before = copy pasting
+  (chosen, partner, text) = (before.game.seed, before.game.role.partner(), unicode.trim(typed))
+  if before.game.named is not none or code.stands_alone(chosen, text) { return proof_only(true) }
+
+  code.hash_card(chosen, partner)
+  spec card = code.card_digits(chosen, partner)
+  codes = message.codes_from(chosen, partner, text)
+  var by_hand = copy before
+  for at, found in codes {
+    invariant by_hand.game.seed == chosen
+      and by_hand.game.role == before.game.role
+      and by_hand.game.named is none
+    invariant game.has_entered(before.game, by_hand.game, card, codes[..at])
+
+    spec earlier = by_hand.game
+    enter_by_hand(edit by_hand, found)
+    proof game.one_more_code(before.game, earlier, by_hand.game, card, codes, at)
+  }
+
+  pasting.enter_code(typed)
+  proof_only(
+    pasting.game.exchanges == by_hand.game.exchanges
+      and pasting.game.has_card() == by_hand.game.has_card()
+      and pasting.game.is_my_turn() == by_hand.game.is_my_turn()
+      and pasting.game.applied == before.game.applied
+      and pasting.game.named is none
+      and pasting.crossed_out == before.crossed_out
+      and pasting.shortlist == before.shortlist
+  )
+}
+
+fn enter_by_hand(edit mine: Desk, found: Str) {
+  spec before = old mine.game
+  spec card = code.card_digits(before.seed, before.role.partner())
+  spec is_whole = code.has_firm_ends(found.bytes) and code.is_well_formed(found.bytes)
+  claim mine.game.seed == before.seed
+    and mine.game.role == before.role
+    and mine.game.named == before.named
+  claim if before.named is none
+      and is_whole
+      and code.problem_with(before.seed, before.role.partner(), found) is none {
+    game.has_entered_one(before, mine.game, card, found)
+  }
+
+  (chosen, partner) = (copy mine.game.seed, mine.game.role.partner())
+  code.hash_card(chosen, partner)
+  trimmed = unicode.trim(found)
+  prove if is_whole { trimmed == found }
+  is_good = code.problem_with(chosen, partner, trimmed) is none
+  is_card = code.is_card(chosen, partner, trimmed)
+  prove if is_whole { is_card == (code.digits_in(found.bytes) == card) }
+  mine.enter_code(found)
+  prove if is_whole and is_card {
+    mine.game.has_card() and mine.game.exchanges == before.exchanges
+  }
+
+  prove if before.named is none and is_whole and is_good and not is_card {
+    game.counts_once(before, mine.game, game.Exchange {
+      sender: partner,
+      list: code.list_in(found.bytes),
+    })
+  }
+}
+
 // With all four of your partner's clues applied, each group clue to a list that serves it, and no
 // marks of your own, your catalog holds exactly the objects that fit those four.
 pub proof fn catalog_fits_partner_clues(mine: Desk, theirs: Game, object: ObjectId) {

@@ -232,11 +232,33 @@ pub fn Game.receive(edit self, typed: Str) -> Size {
   @record(Exchange { sender, list: code.decode(@seed, sender, typed) })
 }
 
-// Enters each of the partner's codes in turn, and passes over the rest.
+// Enters each of the partner's codes in turn. One that's refused changes nothing.
 pub fn Game.receive_each(edit self, codes: [Str]) {
-  for typed in codes {
+  spec card = code.card_digits(old @seed, old @role.partner())
+  spec are_good = old @named is none and every typed in codes {
+    code.problem_with(old @seed, old @role.partner(), typed) is none
+  }
+
+  claim identical(self, Game { ..old self, exchanges: @exchanges, partner_clues: @partner_clues })
+  claim if are_good { has_entered(old self, self, card, codes) }
+
+  for at, typed in codes {
+    invariant identical(self, Game {
+      ..old self,
+      exchanges: @exchanges,
+      partner_clues: @partner_clues,
+    })
+
+    invariant if are_good { has_entered(old self, self, card, codes[..at]) }
+
+    spec earlier = self
     if not @receive_card(typed) {
       _ = @receive(typed) catch _ { continue }
+    }
+
+    proof if are_good {
+      prove has_entered_one(earlier, self, card, typed)
+      one_more_code(old self, earlier, self, card, codes, at)
     }
   }
 }

@@ -12,6 +12,8 @@ fn is_block_byte(byte: u8) -> Bool { byte.is_letter() or byte.is_digit() }
 
 // A block of six isn't cut down to five, so a doubled character is still refused.
 fn is_code_at(text: [u8], start: Int) -> Bool {
+  claim result == code.is_written_at(text, start)
+
   end = start + code_size
   if start < 0 or end > text.size { return false }
   if start > 0 and is_block_byte(text[start - 1]) { return false }
@@ -26,9 +28,9 @@ fn is_code_at(text: [u8], start: Int) -> Bool {
 }
 
 fn starts_in(text: [u8]) -> List<Size> {
-  claim every start in result { is_code_at(text, start) }
+  claim every start in result { code.is_written_at(text, start) }
   claim every start in 0..text.size {
-    if is_code_at(text, start) { result.has(start) }
+    if code.is_written_at(text, start) { result.has(start) }
   }
 
   claim every at in 1..result.size { result[at - 1] < result[at] }
@@ -44,6 +46,11 @@ fn starts_in(text: [u8]) -> List<Size> {
 // All that's written like a code, in order, whether or not it's a good one. Two may overlap, as in
 // "lists-6N4T2-2262A-6SZAY".
 pub fn codes_in(text: Str) -> List<Str> {
+  claim every start in 0..text.size {
+    if code.is_written_at(text.bytes, start) { result.has(text[start..start + code_size]) }
+  }
+
+  claim every found in result { code.has_firm_ends(found.bytes) }
   claim every found in result {
     if code.is_well_formed(found.bytes) { code.holds_code(text.bytes) }
   }
@@ -51,9 +58,20 @@ pub fn codes_in(text: Str) -> List<Str> {
   starts_in(text.bytes).map(start => text[start..start + code_size])
 }
 
-// It has too few letters and digits to hold a code.
-pub fn is_fragment(text: Str) -> Bool {
-  text.bytes.count(byte => is_block_byte(byte)) < code.digit_count
+// Just the codes that are `sender`'s card or one of their shortlists.
+pub fn codes_from(game: Seed, sender: Role, text: Str) -> List<Str> {
+  claim every found in result { code.problem_with(game, sender, found) is none }
+  claim every found in result {
+    code.is_well_formed(found.bytes) and code.has_firm_ends(found.bytes)
+  }
+
+  claim every found in codes_in(text) {
+    if code.problem_with(game, sender, found) is none { result.has(found) }
+  }
+
+  claim result.is_empty() or code.holds_code(text.bytes)
+
+  codes_in(text).filter(found => code.problem_with(game, sender, found) is none)
 }
 
 pub data Reject { written: Str, problem: BadCode }
@@ -89,4 +107,9 @@ pub fn refusal(game: Seed, sender: Role, text: Str) -> BadCode {
   has_own_code =
     codes_in(text).any(found => code.problem_with(game, sender, found) is some(:own_side))
   if has_own_code { :own_side } else { :not_found }
+}
+
+// It has too few letters and digits to hold a code.
+pub fn is_fragment(text: Str) -> Bool {
+  text.bytes.count(byte => is_block_byte(byte)) < code.digit_count
 }
