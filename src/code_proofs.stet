@@ -79,12 +79,6 @@ pub proof fn trimmed_short_code_is_ill_formed(typed: Str) {
 
 pub proof fn short_text_holds_no_code(text: [u8]) {
   claim if digits_in(text).size < 15 { not holds_code(text) }
-
-  prove every start in 0..=text.size - 17 {
-    digits_in(text[start..start + 17]).size <= digits_in(text).size
-  } by {
-    digits_by_thirds(text, start, start + 17)
-  }
 }
 
 proof fn digits_by_thirds(text: [u8], start: Int, end: Int) {
@@ -117,18 +111,15 @@ proof fn stretch_of_typo_is_ill_formed(sent: [u8], typed: [u8], at: Int, start: 
   any_typo_is_ill_formed(sent, typed, at)
   digits_by_thirds(typed, start, end)
   digits_around(sent, at)
-  if digit_of(typed[0]) is not none and digit_of(typed[typed.size - 1]) is not none {
-    if start > 0 { digits_around(typed[..start], 0) }
-    if end < typed.size { digits_around(typed[end..], typed.size - end - 1) }
-  } else {
-    prove at == 0 or at == sent.size - 1
-    if has_one_typo(sent, typed, at) {
-      digits_around(typed, at)
-    } else {
-      no_digits_in(typed, at, at + 1 + typed.size - sent.size)
+  if digit_of(typed[0]) is none or digit_of(typed[typed.size - 1]) is none {
+    // The typo has replaced an end, and so cost the code a digit.
+    prove digits_in(typed).size < 15 by {
+      if has_one_typo(sent, typed, at) {
+        digits_around(typed, at)
+      } else {
+        no_digits_in(typed, at, at + 1 + typed.size - sent.size)
+      }
     }
-
-    prove digits_in(typed).size < 15
   }
 }
 
@@ -161,15 +152,11 @@ pub proof fn long_typo_adds_one_digit(sent: [u8], typed: [u8], at: Int) {
       no_digits_in(typed, at, at + 1 + typed.size - sent.size)
     }
 
-    prove has_one_typo(sent, typed, at)
     digits_around(typed, at)
     prove digit_of(sent[at]) is none and digit_of(typed[at]) is not none
-    digits_around(sent[..at], 0)
-    digits_around(sent[at + 1..], sent.size - at - 2)
     digits_by_thirds(sent, at, at + 1)
     digits_by_thirds(typed, at, at + 1)
     place = digits_in(sent[..at]).size
-    prove 1 <= place < 15
     prove digits_in(typed)[..place] + digits_in(typed)[place + 1..] == digits_in(sent)
   }
 }

@@ -277,14 +277,9 @@ fn enter_by_hand(edit mine: Desk, found: Str) {
   (chosen, partner) = (copy mine.game.seed, mine.game.role.partner())
   code.hash_card(chosen, partner)
   trimmed = unicode.trim(found)
-  prove if is_whole { trimmed == found }
   is_good = code.problem_with(chosen, partner, trimmed) is none
   is_card = code.is_card(chosen, partner, trimmed)
-  prove if is_whole { is_card == (code.digits_in(found.bytes) == card) }
   mine.enter_code(found)
-  prove if is_whole and is_card {
-    mine.game.has_card() and mine.game.exchanges == before.exchanges
-  }
 
   prove if before.named is none and is_whole and is_good and not is_card {
     game.counts_once(before, mine.game, game.Exchange {

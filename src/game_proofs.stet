@@ -142,6 +142,4 @@ pub proof fn one_more_code(
     has_entered_one(before, after, card, codes[at])
 
   claim has_entered(first, after, card, codes[..at + 1])
-
-  prove codes[..at + 1][..at] == codes[..at]
 }
