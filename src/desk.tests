@@ -156,6 +156,13 @@ test "a message that's pasted over a refusal takes its place" {
   expect arc.state.dialog is none
 }
 
+test "a code that's broken over lines is accepted in the dialog, even after a refusal" {
+  var arc = Player.new(:archivist)
+  _ = arc.press(each("e", "e-\r", "eoops\r\x15"))
+  _ = arc.press(pasted("6N4T2-{each("\n", "\r", "\r\n")}2262A-6SZAY") + "\r")
+  expect numbers(arc.state.shown()) == nine_numbers
+}
+
 test "a refused message can be corrected, by keys or by a paste" {
   var arc = Player.new(:archivist)
   _ = arc.press(each_way_to_paste("Here's C4\n{mistyped}"))

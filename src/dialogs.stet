@@ -54,7 +54,9 @@ fn enter_code(edit state: Desk, take entry: CodeEntry) {
   ui.intercept_keys(event => {
     :paste(typed) = event else return false
     if entry.problem.is_empty() or message.is_fragment(typed) { return false }
-    (entry.typed, is_replaced) = (typed, true)
+
+    // Line breaks become spaces, as they do in the field.
+    (entry.typed, is_replaced) = (typed.replace("\r", " ").replace("\n", " "), true)
     true
   })
 
