@@ -40,23 +40,36 @@ You take turns, and can't send the same list twice: if two clues name one group,
 
 ## What's proved, and what isn't
 
-The proofs cover the rules of play, and not the code that reads keys, draws the screen or writes files. They're about calls that finish, so they don't rule out a panic.
+The proofs cover the rules of play, and not the code that reads keys, draws the screen or writes files. So they start from the text that the game is handed, and don't show that what you type or paste gets there whole. They don't rule out a panic, either. The rules about two partners suppose that you have the same seed and different sides, and that neither has named an object yet.
 
 **Proved**
-- Sending a new shortlist on your turn gives a code. While you're both playing the same seed, your partner's side accepts it and opens exactly the shortlist that you had, whatever its case, dashes and spaces, or the whitespace around it.
-- A send either opens a notice and changes nothing else, or gives a code and ends your turn. Entering that code makes it your partner's turn, and adds one to each score.
-- Your partner's side accepts your card in any case or spacing, however often or late. It shows exactly your clues, and leaves the turn, the score and what's applied as they were.
-- While you're both playing the same seed, your partner gets your code or card wherever it's written in a message, in either case. The one exception is under Limits.
-- A message leaves you with the same lists, card, score and turn as entering the partner's codes that were found in it one by one. It applies no clue, and changes no mark and nothing on your shortlist. If none was found, the game doesn't change. That they're found in order is only tested.
-- A list serves a group clue exactly when it has that clue's whole group, and nothing but whole groups that may share it. Only "Nothing" clues about the same fact may share.
-- With all four of your partner's clues applied, each group clue to a list that serves it, and no marks of your own, your catalog holds exactly the objects that fit those four.
-- A clue is only ever applied once it's on your board, and a group clue only to a list that you received. Applying or undoing one changes nothing else in the game, and undoing brings back just the values that nothing else rules out.
+
+Codes and cards
+- Sending a new shortlist on your turn gives a code. Your partner's side accepts it, and opens exactly the shortlist that you had.
+- Your partner's side accepts your card, however often or late. It shows exactly your clues, and leaves the turn, the score and what's applied as they were.
+- A code or card that's entered alone may be in either case, and spaced in any way. That's proved for ordinary spaces and dashes within it, and any whitespace around it. Tabs and no-break spaces within it are refused for now.
+- A code or card that's entered alone is refused if any one character is replaced by another. Changing a letter's case, or a dash to a space, isn't a typo.
+- Your own side's code or card is refused when it's entered alone. So is any text with fewer than 15 letters and digits.
+- A refused code changes nothing in the game.
+
+Messages
+- Your partner gets your code or card from anywhere in a message, in either case. It has to be written as the game shows it, with no digit or letter from A to Z touching it. The first two Limits below are the exceptions.
+- A message leaves you with the same lists, card, score and turn as entering your partner's codes from it one by one. That's proved of the codes that the game finds. That it finds them in order, and finds no others, is only tested.
+- A message applies no clue, and changes no mark and nothing on your shortlist.
+
+Turns
+- A send either gives a code and ends your turn, or opens a notice and changes nothing else. Once your partner enters that code, it's their turn, and each score has gone up by one.
+- No code is counted twice, and you never send twice in a row. Codes may cross, come late or come twice. Once they've all been entered, your scores agree and it's someone's turn.
+
+Clues and marks
+- Each of you has four clues. If one of yours names a group, such as everything made of jade, you can see which objects are in it. The answer is never one of them.
+- A list serves a "Something" clue exactly when it's that clue's group. The same goes for a "Nothing" clue, but its list may also hold the whole groups of your other "Nothing" clues about the same fact, such as the room.
+- Apply all four of your partner's clues, each group clue to a list that serves it, and make no marks of your own. Your catalog then holds exactly the objects that fit those four.
+- A clue can be applied only once it's on your board, and a group clue only to a list that you received. Applying or undoing one changes nothing else in the game. Undoing brings back just the values that nothing else rules out.
 - Marking a value changes only your own mark on it, and no mark at all if a clue rules the value out.
-- A shortlist's code or a card of your seed, entered alone with any one character replaced by another, is refused, however it was cased or spaced, and nothing changes but the dialog. The other case of a letter, or a space for a dash, doesn't count as another. Anything with fewer than 15 letters and digits is refused in the same way.
-- Your own side's code or card is refused when it's entered alone, and any refused code changes nothing in the game.
-- No code is counted twice, and you never send twice in a row. However codes cross, come late or come twice, once they've all been entered your scores agree and it's someone's turn.
-- The puzzle depends on the seed alone. Your game holds your half of it, which has your clues and just your two facts about each object.
-- Each of you has four clues. You can see any group that one of yours names, and the answer is never in that group.
+
+The puzzle, its ending and saves
+- The puzzle depends on the seed alone. Your half of it has your clues, and just your two facts about each object.
 - The game gives no verdict until an object is named, and a second naming changes nothing. You win exactly when that object fits all of the clues, and the verdict blames just the clues that it breaks.
 - The text that's saved for any game reads back with the same codes, card, applied clues, shortlist, marks and named object. That it reaches the disk is only tested.
 
@@ -74,8 +87,11 @@ The proofs cover the rules of play, and not the code that reads keys, draws the 
 - Every move is saved. Drawn games come back the same on every page after a quit, a signal, a kill or a power cut, and a send is tried with simulated crashes and disk faults. There are also tests of a full disk, several windows at once and a damaged file.
 
 **Limits**
+- A code with just one more letter or digit beside it is refused if that could be a typo, as `6 6N4T2-2262A-6SZAY` could. Add a word or a full stop, and it's accepted.
+- A number emoji such as 2️⃣ counts as a digit, so it hides a code that it comes straight after.
+- In a message, the game doesn't point out a code that has lost or gained a character, or has punctuation in place of one. Nor does it point out a bad code that has a lower-case letter and no numeral. These count as words, so a quoted list may open instead.
+- Your terminal has to mark pastes ("bracketed paste"), as most do. Otherwise a message's letters act as keys, and can name an object and end the game.
+- After `e`, paste one message at a time. A second runs into the first, and can hide a code at its end.
 - The Turkish i and invisible characters make other seeds. "ışık" and "IŞIK" give different museums, and so does a direction mark that's copied from a message. Compare your museums' names.
 - About one in 500,000 swaps of neighboring characters passes as another shortlist's code. So does about one in 500,000 of another seed's codes or cards.
-- A message that's just a code and one more letter or digit is refused if it could be a typo of a code, as `6 6N4T2-2262A-6SZAY` could. Add a word or a full stop, and it's accepted.
-- In a message, a code that has lost a character or a dash counts as words, so the game doesn't point it out.
 - A saved file has no checksum, so damage that leaves it a legal game goes unnoticed.
