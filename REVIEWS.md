@@ -36,3 +36,24 @@ Unless it says otherwise, each input is for the Archivist in a new game of "pape
 - **Should ordinary text be called a bad code?** `Happy New Year Sam` has 15 letters, and gets "A character is mistyped". `No code yet, parcel 12345-67890-12345` gets "Codes have only letters and digits…". The ticket has the game say that it found none.
 
 The other limits in README.md are as it says, and the owner has settled them. `3L2A2-62222-2MV4K` and `3L2A2-26222-2MV4K` are both accepted, "ışık" and "IŞIK" give different museums, and one changed digit in a save changes a received list unnoticed.
+
+## 2027-01-08, at f8911fa
+The code is the same as in the review above, so its five bugs stand. I looked at the rest of the game, in the built program in tmux:
+- Whole games on both sides, for 32 seeds, with quits in between. The catalogs agreed with a model of my own, and each game was won at par. By that model, 5,000 puzzles each have one answer, and either set of clues leaves at least four.
+- 120 oddly spaced codes and cards, in this build and the one before messages. The 80 that it accepted give the same game now.
+- Marked pastes that stall for up to 12 seconds or come after Ctrl-Z, a move and Ctrl-C in one burst, 14 received lists, small windows and `NO_COLOR`.
+- 19 odd seeds, each pasted in the lobby and given as an argument. A save folder that's linked, relative or unset, a save that can't be written, and starting again after damage.
+
+### Bugs, worst first
+6. **Starting again after a damaged save can leave both partners waiting.**
+   - Input: in "paper moon", the Conservator sends C2 and C3, the Archivist sends A2 to A4, and the Conservator sends C4. Each enters the other's code, but for that last one. Empty the Archivist's save, and remove it as the game then says to. In the new game, paste the chat so far: `6N4T2-2262A-6SZAY`, `A7N8E-N2M2A-DUW6T` and `2426A-223J2-AHBLH`, in one message. The Archivist's own list is missing, so send it again with `2`, `3`, `4`, `s` and Enter. The Conservator enters its code.
+   - Right: it's someone's turn, or the game says how to catch up. NOTES.md's rule 6 is "we're never both left waiting", and README.md says that once all codes are entered "it's someone's turn". Neither excepts a side that has started again, as it also would on a new computer.
+   - Seen: both have 3 exchanges, and `s` tells both "It's your partner's turn. Enter their code before you send another." There's no code left to enter. The Archivist can get out by removing the save again and replaying the codes in their first order, but nothing says so.
+7. **The lobby can't choose a side if the seed from the command line has a line break.** This is a small one.
+   - Input: run `tmp/main $'paper\nmoon'`, and press ↑ or ↓.
+   - Right: a side is chosen. It's the seed "paper moon" when it's pasted in the lobby, or when a side is given too.
+   - Seen: the field shows `paper?moon`, and neither arrow chooses a side until the line break is deleted.
+
+### For the owner to decide
+- **Should one partner be able to find the answer without sending anything?** They can in 170 of the seeds "game 0" to "game 4999", or about 1 in 30. They apply the partner's clues, and pass over their own three groups, which never hold the answer. In "game 293", the Conservator pastes `AMV7X-9K2GH-9JGNU C6265-3SL3A-7CXRN`, applies A1 to A4, and presses `2`, `3` and `4` at their own clues. Of the five objects left, only No. 50 has no ★, and it's the answer. That's certain after 1 exchange, where par is 4. It breaks no rule, since it uses both hands, but README.md says "Beating par takes luck or nerve".
+- **Should a lost game tell your partner to name the wrong object?** Name No. 3 in "paper moon", and the ending shows that it was No. 25, and says "Tell your partner to name No. 3 too." A test pins this, so it looks deliberate, but a partner who does so loses for good.
