@@ -91,6 +91,28 @@ test "the codes from pasted messages are there after a quit" with scenarios {
   })
 }
 
+test "a message that arrives as keys names no object and sends no list" with scenarios {
+  keys = each(
+    "Any luck? Here is C4: 2426A-223J2-AHBLH",
+    "Two lists\r",
+    "eHere is C4: 2426A-223J2-AHBLH\rAny luck?",
+  )
+  on_machine(() => {
+    ann = start(`"paper moon" archivist`)
+    press(ann, "\r", "0 exchanges")
+    ann.type_text(keys)
+    _ = tasks.sleep(1s)
+    before = screen_of(ann)
+    leave(ann, :ctrl_c)
+
+    again = start(`"paper moon" archivist`)
+    press(again, "", "Bellwether")
+    for screen in [before, screen_of(again)] {
+      expect not screen.contains("Tell your partner to name") and not screen.contains("1→")
+    }
+  })
+}
+
 test "a second window on the same side of a game is refused" with scenarios {
   on_machine(() => {
     press(start("moon archivist"), "\r ", "★ 1")
