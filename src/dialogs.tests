@@ -1,0 +1,67 @@
+// What it takes to name an object or send a list, neither of which can be undone.
+import random
+import ./facts { Role }
+import ./player { Player, down, left, pasted, right }
+
+// The keys that lead to each place where text can land. All have something to name and to send.
+table Place      | keys: Str {
+  catalog        | ""
+  filter         | right
+  help           | "?"
+  card           | "k"
+  field          | "e"
+  sending        | "s"
+  naming         | "n"
+  sending_unsure | "s{right}{left}"
+  naming_unsure  | "n{right}{down}"
+  sending_again  | "s{right}\x1bs"
+  naming_again   | "n{right}\x1bn"
+}
+
+fn player_at(place: Place, role: Role = :archivist) -> Player {
+  var ann = Player.new(role)
+  _ = ann.press(" {place.keys}")
+  ann
+}
+
+fn Player.has_named_or_sent(self) -> Bool {
+  current = @state.game
+  current.named is not none or current.exchanges.any(sent => sent.sender == current.role)
+}
+
+fn plain_characters() -> List<Text> {
+  List.filled_by(95, at => "{Char(u8(32 + at))}") + ["\t", "\r", "\n", "→", "é", "🙂"]
+}
+
+// Evenly drawn text would seldom open a dialog and then answer it.
+const likely: List<Text> = ["n", "s", "y", " ", "\t", "\r", "\n", "[C", " 6N4T2-2262A-6SZAY "]
+
+test "no plain text, typed or pasted, names an object or sends a list" (
+  role: Role,
+  place: Place,
+  seed: u64,
+) {
+  set_time_limit(120s)
+  var ann = player_at(place, role), rng = random.new(seed)
+  characters = plain_characters()
+  for _ in 0..4 {
+    var text = ""
+    for _ in 0..5 {
+      text.add(likely[rng.below(likely.size)] + characters[rng.below(characters.size)])
+      text.add(likely[rng.below(likely.size)])
+    }
+
+    _ = ann.press(text + pasted(text))
+    expect not ann.has_named_or_sent()
+  }
+}
+
+test "no character answers a dialog, alone or before a line break" {
+  var ann = player_at(each(Place.sending, :naming))
+  asking = copy ann.state
+  for char in plain_characters() {
+    ann.state = asking
+    _ = ann.press("{char}\r")
+    expect not ann.has_named_or_sent()
+  }
+}
