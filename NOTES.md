@@ -17,6 +17,7 @@
 10. Undoing a clue brings back just the values that nothing else rules out.
 11. Pasting a message leaves me with the same lists, card, score and turn as entering my partner's codes from it one by one.
 12. Whatever was accepted before there were messages is still accepted, with the same result.
+13. No plain text, typed or pasted, ever names an object or sends a list.
 
 ## Other rules
 - A seed is any text that isn't blank. Case, extra spaces and how an accent is encoded don't matter, apart from the Turkish i. Invisible characters and punctuation do, so ' and ’ differ.
@@ -36,6 +37,7 @@
 - Applying and undoing are free, on anyone's turn.
 - A value is out while any applied clue, or your own mark, rules it out. `x` and `r` change only your marks. `x` on a value that a clue rules out changes nothing, even if you've marked it too, and names the clue. `r` does take that mark off.
 - An empty shortlist can't be sent, and nor can one that you've sent before. A notice says so, and it's still your turn.
+- The Enter that confirms sending or naming has to be the next key after the →. Any other key in between takes the → back.
 - Sending empties the shortlist. The list and its code stay on a page of their own.
 - The filter hides objects only in the catalog. On a shortlist it strikes them through, and the tallies still count them.
 - "Nothing made of jade…" rules out the jade objects too. The answer is never in a group that a clue names.

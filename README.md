@@ -36,6 +36,7 @@ You take turns, and can't send the same list twice: if two clues name one group,
 | a, c | make the shortlist just what's left on this page, or clear it |
 | s, e | send the shortlist, or enter your partner's code, card or whole message (pasting works without `e` too) |
 | n | name the selected object |
+| → and then Enter | confirm sending or naming |
 | ?, q | help, quit |
 
 ## What's proved, and what isn't
@@ -82,6 +83,7 @@ The puzzle, its ending and saves
 - Case, spacing and the encoding of accents don't change a seed.
 - The clues' words mean what the program checks, and par can be made. Two scripted players solve 30 puzzles by reading their screens, both with cards and without.
 - The keys and the screen. On drawn keys, the objects, tallies, board, reasons and turn agree with a plain model, and your partner's facts never show before the end, apart from the groups that their card names. Naming is tried on all 50 objects of one puzzle, and its warnings on examples.
+- No plain text, typed or pasted, names an object or sends a list. Drawn text is tried on the catalog, the help, your card and the dialogs for entering, sending and naming.
 - Which page a message opens, that your own and mistyped codes in one are passed over, and what the game says of them. Drawn messages agree with entering their codes by hand.
 - A code with a letter or digit doubled or swapped with the next, or a code or card for another seed, is refused. The last two rest on a 19-bit seal.
 - Every move is saved. Drawn games come back the same on every page after a quit, a signal, a kill or a power cut, and a send is tried with simulated crashes and disk faults. There are also tests of a full disk, several windows at once and a damaged file.
@@ -90,7 +92,7 @@ The puzzle, its ending and saves
 - A code with just one more letter or digit beside it is refused if that could be a typo, as `6 6N4T2-2262A-6SZAY` could. Add a word or a full stop, and it's accepted.
 - A number emoji such as 2️⃣ counts as a digit, so it hides a code that it comes straight after.
 - In a message, the game doesn't point out a code that has lost or gained a character, or has punctuation in place of one. Nor does it point out a bad code that has a lower-case letter and no numeral. These count as words, so a quoted list may open instead.
-- Your terminal has to mark pastes ("bracketed paste"), as most do. Otherwise a message's letters act as keys, and can name an object and end the game.
+- Most terminals mark pastes ("bracketed paste"). On one that doesn't, a message can't name an object or send a list, but its letters still act as the other keys. They may change your shortlist, marks or board, or quit. Press `e` first there, and paste one line at a time.
 - After `e`, paste one message at a time. A second runs into the first, and can hide a code at its end.
 - The Turkish i and invisible characters make other seeds. "ışık" and "IŞIK" give different museums, and so does a direction mark that's copied from a message. Compare your museums' names.
 - About one in 500,000 swaps of neighboring characters passes as another shortlist's code. So does about one in 500,000 of another seed's codes or cards.

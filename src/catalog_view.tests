@@ -4,7 +4,7 @@ import ./clue { Clue, ClueId }
 import ./code
 import ./facts { Role }
 import ./game { Game }
-import ./player { Player, down, left, pasted, right, tall, up }
+import ./player { Player, confirm, down, left, pasted, right, tall, up }
 import ./puzzle { Card }
 import ./shortlist { Shortlist }
 
@@ -196,7 +196,7 @@ fn Model.play(edit self, step: Step, state: Desk) -> Text {
         @open_code(entry)
       }
 
-      "s\r"
+      "s{confirm}"
     }
     :receive(list) => {
       @open_code((false, all_ids().filter(id => list.has(id))))

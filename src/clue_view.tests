@@ -1,7 +1,7 @@
 // The clue card and the board, as two partners use them.
 import ./code
 import ./facts { Facet, Role }
-import ./player { Player, down, left, pasted, right, up }
+import ./player { Player, confirm, down, left, pasted, right, up }
 import ./shortlist { Shortlist }
 
 // The four rows of clues, with single spaces.
@@ -165,7 +165,7 @@ test "two partners solve a puzzle on their boards" {
   expect warnings_on(con.press("\x1b[Zn")) == ["A1, A2, A3 and A4 rule it out."]
   screen = con.press("n{down}{down}n")
   expect screen.contains("Is it No. 25,") and warnings_on(screen).is_empty()
-  expect con.press("y").contains("You found it: 4 exchanges")
+  expect con.press(confirm).contains("You found it: 4 exchanges")
 }
 
 // C4 is "Something made by Marchetti has the same history".
@@ -244,7 +244,7 @@ test "naming warns of clues against the object and clues that aren't applied, bu
   screen = arc.press("\tn")
   expect screen.contains("Is it No. 2,")
   expect warnings_on(screen) == ["C1 rules it out.", "C2, C3 and C4 aren't applied."]
-  expect arc.press("y").contains("not the Impatient Doorknob")
+  expect arc.press(confirm).contains("not the Impatient Doorknob")
 }
 
 test "naming warns of clues about either fact, and not of your own marks" {

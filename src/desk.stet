@@ -21,13 +21,16 @@ pub data CodeEntry { typed: Text = "", problem: Text = "" }
 // `row` counts among the lists that were received.
 pub data ListChoice { id: ClueId, row: Size }
 
+// Whether the next Enter confirms, which it does only straight after a →.
+pub type Confirmation = needs_arrow | needs_enter
+
 pub type Dialog =
   | notice(Text)
-  | send
+  | send(Confirmation)
   | clue_card
   | enter_code(CodeEntry)
   | choose_list(ListChoice)
-  | name(ObjectId)
+  | name(ObjectId, Confirmation)
 
 pub data Desk {
   game: Game,
@@ -192,7 +195,7 @@ pub fn Desk.ask_to_send(edit self) {
   @dialog = if @shortlist.is_empty() {
     :notice("Your shortlist is empty. Press Space to put objects on it.")
   } else {
-    :send
+    :send(:needs_arrow)
   }
 }
 
@@ -276,7 +279,7 @@ fn notice_of(rejects: [message.Reject]) -> Dialog? {
 
 pub fn Desk.ask_to_name(edit self) {
   @dialog = if @selected_object() is some(id) {
-    :name(id)
+    :name(id, :needs_arrow)
   } else {
     :notice("There's no object on this page to name.")
   }

@@ -1,7 +1,7 @@
 // The dialogs that open over the game's screen.
 import extra/term_ui as ui
 import ./clue { clue_ids }
-import ./desk { CodeEntry, Desk, ListChoice }
+import ./desk { CodeEntry, Confirmation, Desk, ListChoice }
 import ./hints
 import ./message
 import ./museum { ObjectId }
@@ -13,11 +13,11 @@ pub fn show(edit state: Desk) {
   dialog = state.dialog else return
   match dialog {
     :notice(message) => notice(edit state, message)
-    :send => confirm_send(edit state)
+    :send(step) => confirm_send(edit state, step)
     :clue_card => clue_card(edit state)
     :enter_code(entry) => enter_code(edit state, entry)
     :choose_list(choice) => choose_list(edit state, choice)
-    :name(id) => confirm_name(edit state, id)
+    :name(id, step) => confirm_name(edit state, id, step)
   }
 }
 
@@ -29,12 +29,28 @@ fn notice(edit state: Desk, message: Str) {
   })
 }
 
-fn confirm_send(edit state: Desk) {
+// Sending and naming can't be undone, and a paste that the terminal doesn't mark arrives as keys.
+// So they take an arrow, which no text has, and any other key before the Enter starts that again.
+fn is_confirmed(action: Str, edit step: Confirmation) -> Bool {
+  var is_done = false
+  ui.intercept_keys(event => {
+    :key(key, mods) = event else return false
+    is_done = step is :needs_enter and key is :enter and mods is :plain
+    step = if key is :right { :needs_enter } else { :needs_arrow }
+    is_done or key is :right
+  })
+
+  keys = if step is :needs_arrow { "→ then Enter" } else { "Now Enter" }
+  hints.show([(keys, action), ("Esc", "back")])
+  is_done
+}
+
+fn confirm_send(edit state: Desk, take step: Confirmation) {
   ui.dialog("send", "Send your shortlist", gap: 1, () => {
     count = state.shortlist.ids().size.with_noun("object", "objects")
     ui.text("Make a code for {count}? That's your turn.")
-    hints.show([("Enter", "make the code"), ("Esc", "back")])
-    if ui.is_pressed(:enter) { state.send() }
+    if is_confirmed("make the code", edit step) { state.send() } else { state.dialog = :send(step) }
+
     if ui.is_pressed(:escape) { state.dialog = none }
   })
 }
@@ -114,16 +130,16 @@ fn list_summary(state: Desk, at: Size) -> Text {
   "Code {at + 1}, {numbers.size.with_noun("object", "objects")}: {numbers.join(", ")}"
 }
 
-// This can't be undone, so it takes a key that nobody presses by habit.
-fn confirm_name(edit state: Desk, id: ObjectId) {
+fn confirm_name(edit state: Desk, id: ObjectId, take step: Confirmation) {
   ui.dialog("name", "Name the object", gap: 1, () => {
     ui.text("Is it No. {id + 1}, the {state.game.half.cards[id].name}?", style: styles.heading)
     for warning in warnings(state, id) { ui.text(warning, style: styles.bad) }
     ui.text("Right or wrong, this ends the game.")
-    hints.show([("y", "name it"), ("Esc", "back")])
-    if ui.is_pressed(:char('y')) {
+    if is_confirmed("name it", edit step) {
       state.game.name_object(id)
       state.dialog = none
+    } else {
+      state.dialog = :name(id, step)
     }
 
     if ui.is_pressed(:escape) or ui.is_pressed(:char('n')) { state.dialog = none }

@@ -1,7 +1,7 @@
 // What it takes to name an object or send a list, neither of which can be undone.
 import random
 import ./facts { Role }
-import ./player { Player, down, left, pasted, right }
+import ./player { Player, confirm, down, left, pasted, right }
 
 // The keys that lead to each place where text can land. All have something to name and to send.
 table Place      | keys: Str {
@@ -64,4 +64,28 @@ test "no character answers a dialog, alone or before a line break" {
     _ = ann.press("{char}\r")
     expect not ann.has_named_or_sent()
   }
+}
+
+test "→ and then Enter sends, as the dialog says" {
+  var arc = Player.new(:archivist)
+  expect arc.press("234s\r").contains("→ then Enter make the code")
+  expect arc.press(right).contains("Now Enter make the code") and not arc.has_named_or_sent()
+
+  screen = arc.press("\r")
+  expect screen.contains("A7N8E-N2M2A-DUW6T") and screen.contains("1 exchange,")
+}
+
+test "→ and then Enter names, as the dialog says" {
+  var arc = Player.new(:archivist)
+  expect arc.press("{down.repeat(24)}ny\r").contains("→ then Enter name it")
+  expect arc.press(right).contains("Now Enter name it") and not arc.has_named_or_sent()
+  expect arc.press("\r").contains("You found it")
+}
+
+test "text that comes after a → takes it back" {
+  var ann = player_at(each(Place.sending, :naming))
+  screen = ann.press("{right}{each("Hi", "\t", "\n", "月")}\r")
+  expect screen.contains("→ then Enter") and not ann.has_named_or_sent()
+  _ = ann.press(confirm)
+  expect ann.has_named_or_sent()
 }

@@ -2,7 +2,7 @@
 // their screens, and press keys. They never look at the program's own idea of a clue.
 import ./code
 import ./facts { Role }
-import ./player { Player, down, left, pasted, right }
+import ./player { Player, confirm, down, left, pasted, right }
 import ./shortlist { Shortlist }
 
 // A value in a filter panel, whose column is 0 or 1.
@@ -156,7 +156,7 @@ fn expect_found_at_par(words: Str, uses_board: Bool) {
   finish_as_help_says(edit mover)
   expect waiter.press("e{mover.send()}\ra\t\t").contains("Your shortlist: 1 object,")
 
-  screen = waiter.press("ny")
+  screen = waiter.press("n{confirm}")
   expect screen.contains("You found it") and screen.contains("Not a stamp was wasted.")
 }
 
@@ -175,7 +175,7 @@ test "the object that's named is the one under the cursor, and only the answer w
   name = ann.state.game.half.cards[id].name
   expect ann.press("{down.repeat(id)}n").contains("Is it No. {id + 1}, the {name}?")
 
-  screen = ann.press("y")
+  screen = ann.press(confirm)
   expect screen.contains(if id == 24 { "You found it" } else { "not the {name}:" })
   expect screen.contains("Tell your partner to name No. {id + 1} too.")
   expect screen.contains("No. 25") and screen.contains("Made of amber by Okafor.")
@@ -183,7 +183,7 @@ test "the object that's named is the one under the cursor, and only the answer w
 
 test "a wrong name's broken clues have their labels" {
   var ann = Player.new(each(Role.all))
-  screen = ann.press("{down}ny")
+  screen = ann.press("{down}n{confirm}")
   expect screen.contains("C1 It is not remembered") and screen.contains("A1 It is not the work")
   expect screen.contains("C4 Nothing made of marble")
     and screen.contains("A4 Nothing once ransomed")
@@ -201,7 +201,7 @@ test "an object can be named from a code's page, and the ending compares the sco
     receive(edit ann, Shortlist.matching(id => id == other or id == 24))
   }
 
-  screen = ann.press("{down}ny")
+  screen = ann.press("{down}n{confirm}")
   expect screen.contains("You found it: {count} exchanges, par 4.") and screen.contains(remark)
   expect not screen.contains("Your last code")
 }
@@ -210,5 +210,5 @@ test "the ending still shows a code that may not have been passed on" {
   var ann = Player.new(:conservator)
   _ = ann.press(" ")
   sent = ann.send()
-  expect ann.press("ny").contains("Your last code was {sent}")
+  expect ann.press("n{confirm}").contains("Your last code was {sent}")
 }

@@ -11,6 +11,7 @@ pub const up = "\x1b[A"
 pub const down = "\x1b[B"
 pub const right = "\x1b[C"
 pub const left = "\x1b[D"
+pub const confirm = "\x1b[C\r"
 
 pub data Player { state: Desk, session: ui.Session }
 
@@ -45,7 +46,7 @@ pub fn code_on(screen: Str) -> Text {
 }
 
 // Sends the shortlist, and reads its code off the screen.
-pub fn Player.send(edit self) -> Text { code_on(@press("s\r")) }
+pub fn Player.send(edit self) -> Text { code_on(@press("s{confirm}")) }
 
 // Reads this side's clue card off the screen.
 pub fn Player.clue_card(edit self) -> Text {

@@ -9,7 +9,7 @@ import ./main as program
 import ./clue { ClueId }
 import ./code
 import ./facts { Role }
-import ./player { Player, code_on, down, left, pasted, right, tall, up }
+import ./player { Player, code_on, confirm, down, left, pasted, right, tall, up }
 
 const save_path = "/home/ann/.local/state/half-a-catalog/9e78b43ea00edcac-archivist.json"
 
@@ -42,15 +42,15 @@ fn expect_failure(window: HostProcess, message: Str) {
 test "a game is as it was left, even after a power cut" with scenarios {
   on_machine(() => {
     (ann, ben) = (start("moon archivist"), start("moon conservator"))
-    press(ben, "\r s\r", "to your partner: ")
-    press(ann, "\re{code_on(screen_of(ben))}\r s\r{right}x {left}", "★ 5")
+    press(ben, "\r s{confirm}", "to your partner: ")
+    press(ann, "\re{code_on(screen_of(ben))}\r s{confirm}{right}x {left}", "★ 5")
     before = screen_of(ann)
     expect before.contains("2 exchanges") and before.contains("✗ Attic")
 
     main_host().power_loss()
     again = start("MOON archivist")
     press(again, "", before)
-    press(again, "ny", "Tell your partner to name")
+    press(again, "n{confirm}", "Tell your partner to name")
 
     main_host().power_loss()
     press(start("moon archivist"), "", "Tell your partner to name")
@@ -77,7 +77,7 @@ test "the codes from pasted messages are there after a quit" with scenarios {
   on_machine(() => {
     ann = start(`"paper moon" archivist`)
     first = "Morning! My card is UNB4W-65MMT-EBMMC\r6N4T2-2262A-6SZAY\rThat one serves C2 and C3."
-    press(ann, "\r{pasted(first)}b234s\r", "A7N8E-N2M2A-DUW6T")
+    press(ann, "\r{pasted(first)}b234s{confirm}", "A7N8E-N2M2A-DUW6T")
     reply =
       "Here's C4 (2426A-223J2-AHBLH)\r> For A2 to A4: A7N8E-N2M2A-DUW6T\r> > 6N4T2-2262A-6SZAY"
     press(ann, pasted(reply), "Code 3, received: 5 objects")
@@ -122,7 +122,7 @@ test "a second window on the same side of a game is refused" with scenarios {
 
 test "a damaged file is reported and left alone" with scenarios {
   on_machine(() => {
-    press(start("moon archivist"), "\r s\r", "1 exchange")
+    press(start("moon archivist"), "\r s{confirm}", "1 exchange")
     main_host().power_loss()
     saved = read_file(save_path) else panic("it wasn't saved")
     damaged = each(
@@ -257,7 +257,7 @@ test "whatever fails during a send, no move is lost, and nor is a code that was 
     ann = start("moon archivist")
     press(ann, "\r{right}x{left}{down} s", "Make a code")
     simulate(() => {
-      ann.type_text("\r")
+      ann.type_text(confirm)
       _ = tasks.sleep(1s)
     })
 
@@ -301,7 +301,7 @@ fn keys_for(move: Move, current: Game) -> Text {
     :shortlist(steps) => "{down.repeat(steps % 5)} "
     :shortlist_what_is_left => "a"
     :clear => "c"
-    :send => "s\r"
+    :send => "s{confirm}"
     :receive(list) => pasted(code.encode(current.seed, current.role.partner(), list))
     :enter_card => card
     :use_clue(id) => "{card}{id + 1}\r"
@@ -366,7 +366,7 @@ fn expect_each_visit_resumes(role: Role, visits: [Visit], last_way_out: Way) {
       press_both(window, edit twin, "b")
     }
 
-    press_both(window, edit twin, "ny")
+    press_both(window, edit twin, "n{confirm}")
     if twin.state.game.named is none { return }  // The page had no object to name.
     leave(window, last_way_out)
     press_both(sit_down(role), edit twin, "")

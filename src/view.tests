@@ -1,5 +1,5 @@
 import ./facts { Facet, Role }
-import ./player { Player, down, left, right, up }
+import ./player { Player, confirm, down, left, right, up }
 
 test "each partner sees their own facts and clues" {
   role = each(Role.all)
@@ -122,12 +122,12 @@ test "a shortlist that was sent before isn't passed off as a turn" {
   expect ben.press("e{ann.send()}\r").contains("It's your turn")
 }
 
-test "naming needs a y, and a wrong name shows the answer and the clues that it broke" {
+test "naming needs confirming, and a wrong name shows the answer and the clues that it broke" {
   var ann = Player.new(:conservator)
   expect ann.press("n\r").contains("Is it No. 1, the Hollow Spindle?")
-  expect ann.press("\x1by").contains("50 of 50")
+  expect ann.press("\x1b{confirm}").contains("50 of 50")
 
-  screen = ann.press("ny")
+  screen = ann.press("n{confirm}")
   expect screen.contains("The Dowager's Compass") and screen.contains("not the Hollow Spindle")
   expect screen.contains("Once scorched, and now safe in the Gazebo.")
   expect screen.contains("It is not the work of a forger.")
@@ -136,7 +136,8 @@ test "naming needs a y, and a wrong name shows the answer and the clues that it 
 test "there's nothing to name or shortlist on an empty page" {
   var ann = Player.new(:conservator)
   expect ann.press("\t n").contains("There's no object on this page")
-  expect ann.press("y\r").contains("Your shortlist: 0 objects") and ann.state.game.named is none
+  expect ann.press("{confirm}{confirm}").contains("Your shortlist: 0 objects")
+    and ann.state.game.named is none
 }
 
 const busy_keys: List<Text> = [
@@ -151,7 +152,7 @@ const busy_keys: List<Text> = [
   "r",
   "a",
   "c",
-  "s\r",
+  "s{confirm}",
   "e",
   "n",
   "k",
@@ -177,6 +178,7 @@ test "no keys and no size of window bring up the partner's facts" (
   if size is some((columns, rows)) { ann.session.resize((columns, rows)) }
   for choice in choices.first_items(40) {
     screen = ann.press(busy_keys[Int(choice) % busy_keys.size])
+    if ann.state.game.named is not none { return }
     for facet in role.partner().facets {
       for value in 0..10 { expect not screen.contains(facet.value_name(value)) }
     }
@@ -196,6 +198,7 @@ test "a card brings up none of the partner's facts but the groups that their clu
   sentences = ben.state.game.half.clues.map(held => held.sentence()).join(" ")
   for choice in choices.first_items(40) {
     screen = ann.press(busy_keys[Int(choice) % busy_keys.size])
+    if ann.state.game.named is not none { return }
     for facet in role.partner().facets {
       for value in 0..10 {
         name = facet.value_name(value)

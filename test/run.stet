@@ -6,6 +6,7 @@ import tasks
 import extra/tui
 
 const down = "\x1b[B"
+const confirm = "\x1b[C\r"
 
 // Types the keys, and returns the screen once it shows `expected`.
 fn press(terminal: net.Conn, edit screen: tui.Pane, keys: Str, expected: Str) -> Text {
@@ -52,7 +53,10 @@ fn code_on(screen: Str) -> Text {
 }
 
 fn play_on_board() {
-  sent = code_on(sit_down([("blue heron{down}\r", "The aim"), ("\r4s\r", "This list serves C4.")]))
+  sent = code_on(sit_down([
+    ("blue heron{down}\r", "The aim"),
+    ("\r4s{confirm}", "This list serves C4."),
+  ]))
   _ = sit_down([
     ("blue heron{down}{down}\r", "The aim"),
     ("\reDSMGF-B7PX8-2EPUG\r", "C4 Something made by Marchetti"),
@@ -84,7 +88,7 @@ fn main() {
   paste_messages()
   sent = code_on(sit_down([
     ("paper moon{down}\r", "The aim"),
-    ("\r{down.repeat(24)} s\r", "1 exchange"),
+    ("\r{down.repeat(24)} s{confirm}", "1 exchange"),
   ]))
 
   _ = sit_down([
@@ -95,12 +99,12 @@ fn main() {
   ])
   _ = sit_down([
     ("paper moon{down}{down}\r", "Dowager's Compass"),
-    ("ny", "You found it: 1 exchange,"),
+    ("n{confirm}", "You found it: 1 exchange,"),
   ])
 
   _ = sit_down([
     ("{pasted("long seed ".repeat(10_000))}{down}\r", "The aim"),
     ("\rk", "Your clue card"),
-    ("\ras\r", "1 exchange"),
+    ("\ras{confirm}", "1 exchange"),
   ])
 }
