@@ -135,6 +135,48 @@ test "a message with just a bad code of your partner's says what's wrong with it
   expect screen.contains("A character is mistyped. No turn was used.") and arc.state.game == before
 }
 
+test "a code with one slip is named, and a quoted list doesn't pass for it" {
+  slipped = each(
+    "2426A-223J2-AHB;H",
+    "2426A-223J2-AHBL",
+    "2426A-223J2-AHBLHH",
+    "2426A-223J2 AHBLH",
+    "2426AX223J2-AHBLH",
+    "2426A-\n223J2-AHBLH",
+  )
+  var arc = Player.new(:archivist)
+  _ = arc.press(pasted(nine))
+  notice = arc.press(each_way_to_paste("Here's C4: {slipped}\n> {nine}"))
+  expect notice.contains("{slipped.replace("\n", " ")} was refused.")
+  expect notice.contains("A character is mistyped.") and notice.contains("1 exchange,")
+}
+
+test "a message with just a slip is refused as mistyped" {
+  var arc = Player.new(:archivist)
+  screen = arc.press(pasted(each("Here's C4: 2426A-223J2-AHB;H", "For C2 and C3: {nine}1️⃣")))
+  expect screen.contains("A character is mistyped. No turn was used.")
+  expect screen.contains("0 exchanges")
+}
+
+test "a code that a number emoji hides is named" {
+  var arc = Player.new(:archivist)
+  expect arc.press(pasted("1️⃣{nine}2️⃣{five}")).contains("{nine}2 was refused.")
+  expect arc.state.game.exchanges.map(sent => numbers(sent.list)) == [five_numbers]
+}
+
+test "a slip in a card that has no numeral isn't taken for words" {
+  var arc = Player.new(:archivist, "game 18")
+  notice = arc.press(pasted("my card psysr-caljx-lkcma and z2222-22222-w3qc6"))
+  expect notice.contains("psysr-caljx-lkcma was refused.")
+  expect numbers(arc.state.shown()) == [1, 2, 3, 4, 5] and not arc.state.game.has_card()
+}
+
+test "words, a date and punctuation around a good code get no notice" {
+  var arc = Player.new(:archivist)
+  _ = arc.press(pasted("black-white-green, 2027-01-09: {nine}."))
+  expect numbers(arc.state.shown()) == nine_numbers and arc.state.dialog is none
+}
+
 test "hyphenated words aren't reported as a bad code" {
   var arc = Player.new(:archivist)
   expect arc.press(pasted("It's black-white-green")).contains("No code was found.")
