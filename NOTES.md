@@ -1,8 +1,7 @@
 # Notes
 
 ## Open questions
-1. What should a message do if it has a mistyped code, or another seed's, beside good ones? For now the good ones count, as they would one by one, and a notice names the bad one.
-2. Is `6 6N4T2-2262A-6SZAY` a message? It's also the code `6  N4T2-2262A-6SZAY` with a 6 for a space, so for now rule 5 wins and it's refused. `2 6N4T2-2262A-6SZAY` is no code's typo in that seed, and is accepted.
+None.
 
 ## Rules that must always hold
 1. If we enter the same seed, we get the same museum and the same puzzle.
@@ -18,6 +17,7 @@
 11. Pasting a message leaves me with the same lists, card, score and turn as entering my partner's codes from it one by one.
 12. Whatever was accepted before there were messages is still accepted, with the same result.
 13. No plain text, typed or pasted, ever names an object or sends a list.
+14. A code of my partner's with one slip in it is never passed over in silence.
 
 ## Other rules
 - A seed is any text that isn't blank. Case, extra spaces and how an accent is encoded don't matter, apart from the Turkish i. Invisible characters and punctuation do, so ' and ’ differ.
@@ -25,6 +25,7 @@
 - A message's new codes are entered in the order that they appear. A new card shows the board, and the last new list's page opens. Your own side's codes and those already entered are passed over, and the words never apply a clue.
 - If a message has nothing new, the last of your partner's codes in it opens again, for free.
 - A message with none of your partner's codes is refused, and stays in the dialog. The reason is that of its first bad code, or else that its codes are your own side's, or else that no code was found.
+- A slip is one character changed, lost or added, where an emoji or a CR LF is one character. In a message, its reason is always "A character is mistyped", and the notice shows it as it was written.
 - Hyphenated words such as "black-white-green" aren't reported as a bad code, unless they have a numeral or are all in capitals.
 - After `e`, a paste goes into the field, and waits for Enter. But while a refusal is showing, a paste with 15 or more letters and digits takes the refused text's place, and is entered at once.
 - An exchange is one shortlist's code, and so is a turn. Objects travel only by code, on the partners' honor.

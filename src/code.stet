@@ -231,6 +231,21 @@ fn has_extra_digit(game: Seed, digits: [Digit]) -> Bool {
   false
 }
 
+// Whether `head` and then `tail` spell `sender`'s card or one of their shortlists, with at most one
+// digit missing between them. It doesn't say which digit, since the game never corrects a code.
+pub fn is_nearly_from(game: Seed, sender: Role, head: [u8], tail: [u8]) -> Bool {
+  if not head.all(byte => is_allowed(byte)) or not tail.all(byte => is_allowed(byte)) {
+    return false
+  }
+
+  var digits = head.filter_map(byte => digit_of(byte))
+  rest = tail.filter_map(byte => digit_of(byte))
+  shortfall = (32 - (digits.sum() + rest.sum()) % 32) % 32
+  if digits.size + rest.size < digit_count { digits.push(shortfall) }
+  digits.extend(rest)
+  digits.size == digit_count and digits.sum() % 32 == 0 and is_made_by(game, sender, digits)
+}
+
 // Whether these are the digits of a card or a shortlist of this seed, from either side.
 fn is_real(game: Seed, digits: [Digit]) -> Bool {
   require digits.size == digit_count

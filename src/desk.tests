@@ -116,7 +116,8 @@ const mistyped = "2426A-223J2-AHBLX"
 test "a bad code beside good ones is named, and costs nothing" {
   (bad, rest, reason) = each(
     (mistyped, "", "A character is mistyped."),
-    ("2426A-223J2-AHB1H", "", "Codes have only"),
+    ("2426A-223J2-AHB1H", "", "A character is mistyped."),
+    ("2426A-223J2-A0B1H", "", "Codes have only"),
     ("32222-22222-8UJA9", "", "That code is garbled"),
     (mistyped, "{own_list} 32222-22222-8UJA9", "and 1 more."),
   )
@@ -156,6 +157,11 @@ test "a message with just a slip is refused as mistyped" {
   screen = arc.press(pasted(each("Here's C4: 2426A-223J2-AHB;H", "For C2 and C3: {nine}1️⃣")))
   expect screen.contains("A character is mistyped. No turn was used.")
   expect screen.contains("0 exchanges")
+}
+
+test "a code that's typed alone with a 1 in it is told what a code can have" {
+  var arc = Player.new(:archivist)
+  expect arc.press("e2426A-223J2-AHB1H\r").contains("Codes have only")
 }
 
 test "a code that a number emoji hides is named" {

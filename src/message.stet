@@ -1,4 +1,5 @@
 // Finds the codes in a message, such as "For C2 and C3: 6N4T2-2262A-6SZAY."
+import unicode
 import ./code { BadCode }
 import ./facts { Role }
 import ./seed { Seed }
@@ -19,12 +20,7 @@ fn is_code_at(text: [u8], start: Int) -> Bool {
   if start > 0 and is_block_byte(text[start - 1]) { return false }
   if end < text.size and is_block_byte(text[end]) { return false }
 
-  for at, byte in text[start..end] {
-    is_dash_due = at % block_step == block_step - 1
-    if not (if is_dash_due { byte == '-' } else { is_block_byte(byte) }) { return false }
-  }
-
-  true
+  fits_blocks(text[start..end], 0)
 }
 
 fn starts_in(text: [u8]) -> List<Size> {
@@ -74,18 +70,107 @@ pub fn codes_from(game: Seed, sender: Role, text: Str) -> List<Str> {
   codes_in(text).filter(found => code.problem_with(game, sender, found) is none)
 }
 
-pub data Reject { written: Str, problem: BadCode }
+pub data Reject { written: Str, problem: BadCode, end: Size }
 
 // The codes that are mistyped or for another seed, in order.
 pub fn rejects_in(game: Seed, sender: Role, text: Str) -> List<Reject> {
-  starts_in(text.bytes).filter_map(start => {
-    written = text[start..start + code_size]
-    problem = try code.problem_with(game, sender, written)
-    is_overlapped =
-      [-2, -1, 1, 2].any(blocks => is_real_at(game, text, start + blocks * block_step))
-    if problem is :own_side or is_overlapped or reads_as_words(written) { return none }
-    Reject { written, problem }
-  })
+  var rejects = List<Reject>(), known_until = 0
+  for start in 0..text.size {
+    if start < known_until or not starts_word(text.bytes, start) { continue }
+
+    is_real = is_real_at(game, text, start)
+    known_end = if is_real {
+      some(start + code_size)
+    } else {
+      end_of_slip(game, sender, text, start)
+    }
+
+    end = known_end else {
+      if lookalike_at(game, sender, text, start) is some(reject) { rejects.push(reject) }
+      continue
+    }
+
+    // What looked like a code was just words that are joined on to this one.
+    while rejects.last() is some(last) and last.end > start { _ = rejects.pop() }
+    if not is_real {
+      rejects.push(Reject { written: text[start..end], problem: :mistyped, end })
+    }
+
+    known_until = end
+  }
+
+  rejects
+}
+
+fn is_block_at(text: [u8], at: Int) -> Bool { text.get(at) is some(byte) and is_block_byte(byte) }
+
+fn starts_word(text: [u8], at: Int) -> Bool {
+  is_block_at(text, at) and not is_block_at(text, at - 1)
+}
+
+fn ends_word(text: [u8], at: Int) -> Bool {
+  is_block_at(text, at - 1) and not is_block_at(text, at)
+}
+
+// Whether these bytes could be the part of a code that begins at `place`.
+fn fits_blocks(part: [u8], place: Int) -> Bool {
+  for at, byte in part {
+    is_dash_due = (place + at) % block_step == block_step - 1
+    if not (if is_dash_due { byte == '-' } else { is_block_byte(byte) }) { return false }
+  }
+
+  true
+}
+
+// Where it ends, if one of `sender`'s codes is at `start` with one character changed, lost or
+// added. Its shape can't tell such a code from words, but its seal can.
+fn end_of_slip(game: Seed, sender: Role, text: Str, start: Size) -> Size? {
+  var ends = List<Size>()
+  for place in 0..=min(code_size, text.size - start) {
+    head = text.bytes[start..start + place]
+    if not fits_blocks(head, 0) { break }
+
+    for size in slip_sizes(text[start + place..]) {
+      // The code goes on from the same place if a character was added, or else from the next.
+      for next_place in place..=min(place + 1, code_size) {
+        tail_start = start + place + size
+        end = tail_start + code_size - next_place
+        tail = text.bytes.slice(tail_start, end) else continue
+        if ends_word(text.bytes, end)
+            and fits_blocks(tail, next_place)
+            and code.is_nearly_from(game, sender, head, tail) {
+          ends.push(end)
+        }
+      }
+    }
+  }
+
+  // A word that's joined on to a good code could pass the seal by chance.
+  end = try ends.max()
+  for at in start..end {
+    if is_real_at(game, text, at) { return none }
+  }
+
+  end
+}
+
+// How many bytes a slip at the start of `rest` may take. A lost character takes none, and an emoji
+// or a CR LF is one character to a person, though it's several Chars.
+fn slip_sizes(rest: Str) -> List<Size> {
+  var sizes: List<Size> = [0]
+  if rest.bytes.decode_char(0) is some((_, size)) { sizes.push(size) }
+  sizes.push_unique(unicode.first_graphemes(rest, 1).size)
+  sizes
+}
+
+// Another seed's code, or one with worse damage, can be told only by its shape.
+fn lookalike_at(game: Seed, sender: Role, text: Str, start: Size) -> Reject? {
+  if not is_code_at(text.bytes, start) { return none }
+
+  end = start + code_size
+  written = text[start..end]
+  if reads_as_words(written) { return none }
+  Reject { written, problem: try code.problem_with(game, sender, written), end }
 }
 
 fn is_real_at(game: Seed, text: Str, start: Int) -> Bool {
@@ -102,11 +187,24 @@ fn reads_as_words(written: Str) -> Bool {
 
 // Why a message is refused, if it has none of `sender`'s codes.
 pub fn refusal(game: Seed, sender: Role, text: Str) -> BadCode {
-  if rejects_in(game, sender, text).first() is some(reject) { return reject.problem }
+  if rejects_in(game, sender, text).first() is some(reject) {
+    // Someone who has typed just a code is still told that it can't have 0, 1, I or O.
+    is_alone = text.size == code_size and is_code_at(text.bytes, 0)
+    return if is_alone and code.problem_with(game, sender, text) is some(own) {
+      own
+    } else {
+      reject.problem
+    }
+  }
 
   has_own_code =
     codes_in(text).any(found => code.problem_with(game, sender, found) is some(:own_side))
   if has_own_code { :own_side } else { :not_found }
+}
+
+// Each line break or tab becomes one space.
+pub fn on_one_line(text: Str) -> Text {
+  text.replace("\r\n", " ").replace("\r", " ").replace("\n", " ").replace("\t", " ")
 }
 
 // It has too few letters and digits to hold a code.
