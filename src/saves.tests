@@ -137,6 +137,51 @@ test "a damaged file is reported and left alone" with scenarios {
   })
 }
 
+// As "paper moon" has them, in the chat's order.
+const first_code = "6N4T2-2262A-6SZAY"
+const my_code = "A7N8E-N2M2A-DUW6T"
+const last_code = "2426A-223J2-AHBLH"
+
+// Plays those three codes as the Archivist, empties the save, and then removes the file that the
+// game names. Returns what it said.
+fn lose_save() -> Text {
+  ann = start(`"paper moon" archivist`)
+  press(ann, "\r{pasted(first_code)}234s{confirm}{pasted(last_code)}", "3 exchanges")
+  leave(ann, :quit)
+
+  path = "/home/ann/.local/state/half-a-catalog/b14e378a03602969-archivist.json"
+  write_file(path, "")
+  refused = start(`"paper moon" archivist`)
+  expect_failure(refused, "remove \"{path}\"")
+  main_host().edit_disk(disk => { _ = disk.files.swap_remove(path) })
+  refused.terminal_output()
+}
+
+test "a damaged save says how to catch up, and that gives the turn back" with scenarios {
+  on_machine(() => {
+    expect lose_save().contains(
+      "begin with no save, and go through the chat in its first order, one code at a time, "
+        + "entering your partner's and sending your own lists again"
+    )
+
+    ann = start(`"paper moon" archivist`)
+    press(ann, "\r{pasted(first_code)}234s{confirm}", my_code)
+    press(ann, pasted(last_code), "3 exchanges")
+    expect screen_of(ann).contains("It's your turn")
+  })
+}
+
+test "someone who starts again in the wrong order is told the way out" with scenarios {
+  on_machine(() => {
+    _ = lose_save()
+    ann = start(`"paper moon" archivist`)
+    press(ann, "\r{pasted("{first_code} {my_code} {last_code}")}234s{confirm}", my_code)
+    press(ann, "\t", "Waiting for your partner's code")
+    press(ann, " s", "It's your partner's turn")
+    expect screen_of(ann).contains("both waiting") and screen_of(ann).contains("no save")
+  })
+}
+
 // Code 1 was received, and code 2 was sent.
 test "a file with a board that no play could give is damaged" with scenarios {
   (board_fields, is_damaged) = each(
