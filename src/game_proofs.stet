@@ -67,6 +67,33 @@ pub proof fn scores_agree(partners: Partners) {
   pigeonhole(theirs, exchange => exchange, mine)
 }
 
+// A new game catches up with one that was lost, if each of the partner's codes is entered and each
+// of this side's lists is sent again, in their first order. None of those steps is refused.
+pub fn catches_up(lost: Game, take fresh: Game) -> Bool {
+  claim succeeds and result
+
+  is_same_side = fresh.seed == lost.seed and fresh.role == lost.role
+  if not is_same_side or not fresh.exchanges.is_empty() or fresh.named is not none { return true }
+
+  for at, exchange in lost.exchanges {
+    invariant fresh.seed == lost.seed and fresh.role == lost.role and fresh.named is none
+    invariant fresh.exchanges == lost.exchanges[..at]
+
+    prove not lost.exchanges[..at].has(exchange)
+    if exchange.sender == lost.role {
+      _ = fresh.send(exchange.list)
+    } else {
+      prove code.restores_shortlist(lost.seed, exchange.sender, exchange.list)
+      entered = fresh.receive(lost.code_for(exchange))
+      prove fresh.exchanges[entered] == exchange
+    }
+
+    prove fresh.exchanges == lost.exchanges[..at] + [exchange]
+  }
+
+  fresh.exchanges == lost.exchanges and fresh.is_my_turn() == lost.is_my_turn()
+}
+
 // One of this side's own clues is true of the object.
 pub spec fn Game.clue_fits(self, id: ClueId, object: ObjectId) -> Bool {
   @half.clues[id].fits(@puzzle.museum().objects[object], @puzzle.museum())
