@@ -9,7 +9,7 @@ None.
 3. I see only my half of the facts until the game ends, and each of my clues is about a fact that only my partner sees.
 4. A code restores exactly the shortlist that was sent.
 5. A code of either kind, a shortlist's or a clue card, is refused with one mistyped character, and a refused code costs no turn.
-6. We take turns, no code is counted twice, and we're never both left waiting.
+6. We take turns, no code is counted twice, and we're never both left waiting, unless one of us has started again and hasn't caught up as the game says.
 7. If I quit and come back tomorrow, my game is as I left it.
 8. A card shows exactly my partner's clues, and never costs a turn.
 9. With all four of my partner's clues applied, each group clue to a list that serves it, and no marks of my own, my catalog holds exactly the objects that fit those four.
@@ -18,6 +18,7 @@ None.
 12. Whatever was accepted before there were messages is still accepted, with the same result.
 13. No plain text, typed or pasted, ever names an object or sends a list.
 14. A code of my partner's with one slip in it is never passed over in silence.
+15. Unless our codes crossed, catching up as the game says gives me the same lists, score and turn as if I'd never lost my save.
 
 ## Other rules
 - A seed is any text that isn't blank. Case, extra spaces and how an accent is encoded don't matter, apart from the Turkish i. Invisible characters and punctuation do, so ' and ’ differ.
@@ -47,5 +48,5 @@ None.
 - A finished game reopens at its ending. To replay a seed, remove its file.
 - The cursor isn't saved. A game resumes on the page of its latest code, with your own clues showing.
 - A game that was saved before there were cards opens with no card, and its crosses are your own marks.
-- A game won't open if it's open in another window, if its file is too damaged to replay, or if there's nowhere to save it. The program says which, and exits with 1.
+- A game won't open if it's open in another window, if its file is too damaged to replay, or if there's nowhere to save it. The program says which, and exits with 1. For a damaged file, it also says how to catch up, as the notice that it's your partner's turn does.
 - A save that fails is shown on the screen and retried. If it still fails when you quit, the program exits with 1.

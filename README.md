@@ -39,6 +39,17 @@ You take turns, and can't send the same list twice: if two clues name one group,
 | → and then Enter | confirm sending or naming |
 | ?, q | help, quit |
 
+## Starting again
+
+If your save is damaged or lost, a new game can't know what you sent before. To catch up:
+
+1. Begin with no save. Quit, and remove the game's file if there is one, even if you've already started again. It's in the folder given above, its name ends in your side, such as `-archivist.json`, and it has the seed inside. If it's damaged, the game names it.
+2. Go through the chat in its first order, one code at a time. Don't paste it all at once.
+3. Enter each of your partner's codes, and their card.
+4. At each of your own codes, shortlist the same objects and send them again. You'll get the code that's in the chat, so there's no need to message it. If you've forgotten the objects, they're on your partner's page for that code.
+
+Unless your codes crossed, you then have the same lists, score and turn as before. Apply your clues and make your marks again. This is also the way out if each of you is told that it's the other's turn.
+
 ## What's proved, and what isn't
 
 The proofs cover the rules of play, and not the code that reads keys, draws the screen or writes files. So they start from the text that the game is handed, and don't show that what you type or paste gets there whole. They don't rule out a panic, either. The rules about two partners suppose that you have the same seed and different sides, and that neither has named an object yet.
@@ -60,7 +71,8 @@ Messages
 
 Turns
 - A send either gives a code and ends your turn, or opens a notice and changes nothing else. Once your partner enters that code, it's their turn, and each score has gone up by one.
-- No code is counted twice, and you never send twice in a row. Codes may cross, come late or come twice. Once they've all been entered, your scores agree and it's someone's turn.
+- No code is counted twice, and you never send twice in a row. Codes may cross, come late or come twice. Once they've all been entered, your scores agree and it's someone's turn. That supposes that neither of you has started again.
+- If you start again, and enter your partner's codes and send your own lists in the order that your lost game had them, none is refused, and you have the same lists, score and turn. That this is the chat's order, unless codes crossed, is only tested.
 
 Clues and marks
 - Each of you has four clues. If one of yours names a group, such as everything made of jade, you can see which objects are in it. The answer is never one of them.
@@ -96,6 +108,7 @@ The puzzle, its ending and saves
 - A slip is told from words by the code's seal. So at most about one in 70,000 phrases like "black-white-green" gets a notice.
 - Most terminals mark pastes ("bracketed paste"). On one that doesn't, a message can't name an object or send a list, but its letters still act as the other keys. They may change your shortlist, marks or board, or quit. Press `e` first there, and paste one line at a time.
 - After `e`, paste one message at a time. A second runs into the first, and can hide a code at its end.
+- You can both be left waiting if one of you starts again and goes through the codes in another order. The game can't tell, but its notice gives the way out, which is in "Starting again" above.
 - The Turkish i and invisible characters make other seeds. "ışık" and "IŞIK" give different museums, and so does a direction mark that's copied from a message. Compare your museums' names.
 - About one in 500,000 swaps of neighboring characters passes as another shortlist's code. So does about one in 500,000 of another seed's codes or cards.
 - A saved file has no checksum, so damage that leaves it a legal game goes unnoticed.

@@ -13,8 +13,13 @@ import ./shortlist { Shortlist }
 
 pub data Exchange { sender: Role, list: Shortlist }
 
+// A new game can't know what was sent before it, so only this order gives the turn back.
+pub const how_to_catch_up =
+  "begin with no save, and go through the chat in its first order, one code at a time, "
+    + "entering your partner's and sending your own lists again"
+
 pub table Refusal | message: Str {
-  not_your_turn   | "It's your partner's turn. Enter their code before you send another."
+  not_your_turn   | "It's your partner's turn. Enter their code before you send another.\n\nIf you're both waiting after one of you started again, the way out is for that one to catch up: {how_to_catch_up}."
   already_sent    | "It's still your turn. You've sent this very list before, and its code is on its page. Change the list to send it."
   game_over       | "The game is over."
 }

@@ -4,6 +4,7 @@
 import cli
 import io
 import screen_io { ScreenIo }
+import system
 import terminal
 import extra/term_ui as ui
 import ./desk { Desk }
@@ -61,7 +62,7 @@ fn play(choice: Choice) -> ui.Ending {
     match e {
       io.Error(reason) => fail Failure { message: "can't read the saved game: {reason}" }
       saves.Damaged(_) => fail Failure {
-        message: "the saved game is damaged. To start again, remove {file.path.display()}",
+        message: "the saved game is damaged. To start again, remove {file.path.display()}. To catch up, {system.unquoted_line(game.how_to_catch_up)}.",
       }
     }
   }
