@@ -218,6 +218,30 @@ test "a refused message can be corrected, by keys or by a paste" {
   expect numbers(arc.state.shown()) == five_numbers
 }
 
+test "two messages that are pasted in the dialog stay apart" {
+  var arc = Player.new(:archivist)
+  first = pasted("For C2 and C3: {nine}{each("", "\n", "\r", "\r\n", "\t")}")
+  screen = arc.press("e{first}{pasted("Here's C4: {five}")}\r")
+  expect arc.state.game.exchanges.map(sent => numbers(sent.list)) == [nine_numbers, five_numbers]
+  expect screen.contains("2 exchanges") and arc.state.dialog is none
+}
+
+test "a code that's pasted in pieces opens" {
+  var arc = Player.new(:archivist)
+  _ = arc.press("e{pasted("6N4T2-22")}{pasted("62A-6SZAY")}\r")
+  expect numbers(arc.state.shown()) == nine_numbers
+}
+
+const separator_keys: List<Text> = ["\n", "\t", "\x1b\r"]  // Ctrl-J, Tab and Alt-Enter
+
+test "a line break or Tab that's typed in the dialog keeps a code apart from the next word" {
+  var arc = Player.new(:archivist)
+  arc.session.send_keys("e{card}{each(separator_keys)}and {nine}\r")
+  screen = arc.press("")
+  for label in ["C1", "C2", "C3", "C4"] { expect screen.contains("  {label} ") }
+  expect numbers(arc.state.shown()) == nine_numbers and screen.contains("1 exchange,")
+}
+
 type Pick = Int where 0 <= it < 4
 type Piece = their_card | their_list(Pick) | my_card | my_list(Pick) | typo(Pick) | other_seed(Pick)
 
