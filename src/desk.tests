@@ -242,6 +242,69 @@ test "a line break or Tab that's typed in the dialog keeps a code apart from the
   expect numbers(arc.state.shown()) == nine_numbers and screen.contains("1 exchange,")
 }
 
+const short_messages: List<Text> = [
+  nine,
+  "C4: {five}",
+  "{card} is my card",
+  own_list,
+  "2426A-223J2-AHB;H",
+  "see 6n4t2-2262a-6sza",
+  "6N4T2-2262A-\r\n6SZAY",
+  "Thanks",
+  "ok",
+  "码",
+]
+
+// Enters the keys in the dialog, which has to do just what pasting `text` on the catalog does.
+fn expect_field_holds(start: Player, keys: Str, text: Str) {
+  var typing = Player.at(start.state, 24), whole = copy start.state
+  typing.session.send_keys("e{keys}\r")
+  _ = typing.press("")
+  whole.enter_code(text)
+
+  expect typing.state.game == whole.game
+  if typing.state.dialog is some(:enter_code(entry)) {
+    expect whole.dialog is some(:enter_code(other)) and entry.problem == other.problem
+  } else {
+    expect typing.state.dialog == whole.dialog
+  }
+}
+
+test "any two messages stay apart in the dialog, whichever is pasted beside the other" {
+  set_time_limit(120s)
+  arc = Player.new(:archivist)
+  first = each(short_messages)
+  for second in short_messages {
+    both = "({first} {second})"
+    expect_field_holds(arc, "({pasted(first)}{pasted(second)})", both)
+    expect_field_holds(arc, "{pasted(second)})\x01{pasted(first)}\x01(", both)
+  }
+}
+
+test "a line break or Tab is a space in the dialog, typed or pasted, wherever the cursor is" {
+  arc = Player.new(:archivist)
+  gap = each(separator_keys + ["\n", "\r", "\r\n", "\t"].map(white => pasted(white)))
+  back = "\x1b[D".repeat(five.size)
+  for keys in ["{nine}{gap}{five}", "{nine}{five}{back}{gap}", "{pasted(nine)}{gap}{five}"] {
+    expect_field_holds(arc, keys, "{nine} {five}")
+  }
+}
+
+test "a paste's last line break keeps it apart from what's typed next" {
+  keys = pasted("C2: {nine}{each("\n", "\r", "\r\n", "\t")}") + five
+  expect_field_holds(Player.new(:archivist), keys, "{nine} {five}")
+}
+
+test "a code opens wherever it's cut into three pastes" {
+  set_time_limit(120s)
+  arc = Player.new(:archivist)
+  first = each(1..16)
+  for second in first + 1..17 {
+    keys = pasted(nine[..first]) + pasted(nine[first..second]) + pasted(nine[second..])
+    expect_field_holds(arc, keys, nine)
+  }
+}
+
 type Pick = Int where 0 <= it < 4
 type Piece = their_card | their_list(Pick) | my_card | my_list(Pick) | typo(Pick) | other_seed(Pick)
 
