@@ -29,6 +29,7 @@ None.
 - A slip is one character changed, lost or added, where an emoji or a CR LF is one character. In a message, its reason is always "A character is mistyped", and the notice shows it as it was written.
 - Hyphenated words such as "black-white-green" aren't reported as a bad code, unless they have a numeral or are all in capitals.
 - After `e`, a paste goes into the field, and waits for Enter. But while a refusal is showing, a paste with 15 or more letters and digits takes the refused text's place, and is entered at once.
+- In that field, a paste gets a space on each side where it would touch other text. But a piece of a code is joined on, if the two then read as a code's blocks at least as far as the first dash. A line break or Tab is one space.
 - An exchange is one shortlist's code, and so is a turn. Objects travel only by code, on the partners' honor.
 - Either partner may begin. If both do, both codes count.
 - A partner's code can be entered at any time before the end. Your own side's is refused, and so is another seed's. The same goes for a card.

@@ -18,7 +18,7 @@ It looks best at 80 by 24 or larger, and needs 51 columns to show a whole code. 
 
 A value is out while an applied clue or your own mark rules it out, and the line under the filters gives every reason for the selected one. You can also play without cards, by messaging your clues and marking values with `x`.
 
-You can paste or type your partner's whole message wherever a code goes, on one line or several and in any language. In a message, a code is written as the game shows it: three blocks of five letters and digits joined by dashes (`-`), in either case, with no digit or letter from A to Z touching either end. Everything else is ignored, and the words never apply a clue. A code with nothing around it may be spaced in any way. Your partner's new codes are all entered, in order, and your own and any that you've entered are passed over. If nothing is new, the last of theirs opens again. If a code has one character changed, lost or added, or is for another seed, the game says so, and the good ones still count. It never corrects a code.
+You can paste or type your partner's whole message wherever a code goes, on one line or several and in any language. In a message, a code is written as the game shows it: three blocks of five letters and digits joined by dashes (`-`), in either case, with no digit or letter from A to Z touching either end. Everything else is ignored, and the words never apply a clue. A code with nothing around it may be spaced in any way. Your partner's new codes are all entered, in order, and your own and any that you've entered are passed over. If nothing is new, the last of theirs opens again. If a code has one character changed, lost or added, or is for another seed, the game says so, and the good ones still count. It never corrects a code. After `e`, you can paste several messages before Enter, and a line break or Tab counts as a space.
 
 You take turns, and can't send the same list twice: if two clues name one group, its code serves for both. A code for each of six groups makes seven exchanges in all, but par is four or five: work out which clues can share a code, and who should begin. Beating par takes luck or nerve.
 
@@ -59,7 +59,7 @@ The proofs cover the rules of play, and not the code that reads keys, draws the 
 Codes and cards
 - Sending a new shortlist on your turn gives a code. Your partner's side accepts it, and opens exactly the shortlist that you had.
 - Your partner's side accepts your card, however often or late. It shows exactly your clues, and leaves the turn, the score and what's applied as they were.
-- A code or card that's entered alone may be in either case, and spaced in any way. That's proved for ordinary spaces and dashes within it, and any whitespace around it. Tabs and no-break spaces within it are refused for now.
+- A code or card that's entered alone may be in either case, and spaced in any way. That's proved for ordinary spaces and dashes within it, and any whitespace around it. No-break spaces within it are refused for now, and so are tabs and line breaks until they're in the field that `e` opens.
 - A code or card that's entered alone is refused if any one character is replaced by another. Changing a letter's case, or a dash to a space, isn't a typo.
 - Your own side's code or card is refused when it's entered alone. So is any text with fewer than 15 letters and digits.
 - A refused code changes nothing in the game.
@@ -98,6 +98,7 @@ The puzzle, its ending and saves
 - No plain text, typed or pasted, names an object or sends a list. Drawn text is tried on the catalog, the help, your card and the dialogs for entering, sending and naming.
 - Which page a message opens, that your own and mistyped codes in one are passed over, and what the game says of them. Drawn messages agree with entering their codes by hand.
 - In a message, a code or card of your partner's with one slip gets a notice, or a refusal if no good code is beside it. Every place in a code is tried, on drawn codes, with dashes, line breaks and emoji among the slips.
+- After `e`, pasted messages stay apart, a line break or Tab is a space, and a code opens when it's pasted in pieces.
 - A code with a letter or digit doubled or swapped with the next, or a code or card for another seed, is refused. The last two rest on a 19-bit seal.
 - Every move is saved. Drawn games come back the same on every page after a quit, a signal, a kill or a power cut, and a send is tried with simulated crashes and disk faults. There are also tests of a full disk, several windows at once and a damaged file.
 
@@ -107,7 +108,6 @@ The puzzle, its ending and saves
 - In a message, a code with worse damage than one slip may pass as words, and then a quoted list may open instead. So may another seed's code that has a lower-case letter and no numeral.
 - A slip is told from words by the code's seal. So at most about one in 70,000 phrases like "black-white-green" gets a notice.
 - Most terminals mark pastes ("bracketed paste"). On one that doesn't, a message can't name an object or send a list, but its letters still act as the other keys. They may change your shortlist, marks or board, or quit. Press `e` first there, and paste one line at a time.
-- After `e`, paste one message at a time. A second runs into the first, and can hide a code at its end.
 - You can both be left waiting if one of you starts again and goes through the codes in another order. The game can't tell, but its notice gives the way out, which is in "Starting again" above.
 - The Turkish i and invisible characters make other seeds. "ışık" and "IŞIK" give different museums, and so does a direction mark that's copied from a message. Compare your museums' names.
 - About one in 500,000 swaps of neighboring characters passes as another shortlist's code. So does about one in 500,000 of another seed's codes or cards.

@@ -7,6 +7,7 @@ import ./board
 import ./clue { ClueId, clue_ids }
 import ./code { BadCode }
 import ./facts { Column, Value, value_count }
+import ./field { Field }
 import ./game { Game, Refusal }
 import ./message
 import ./museum { ObjectId }
@@ -16,7 +17,8 @@ pub type CrossedOut = [[Bool; value_count]; 2]
 
 pub type Page = catalog | shortlist | exchange(Size)
 
-pub data CodeEntry { typed: Text = "", problem: Text = "" }
+// The dialog makes its `field` from `typed`, which is the text that was refused.
+pub data CodeEntry { typed: Text = "", problem: Text = "", field: Field? = none }
 
 // `row` counts among the lists that were received.
 pub data ListChoice { id: ClueId, row: Size }

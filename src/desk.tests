@@ -305,6 +305,22 @@ test "a code opens wherever it's cut into three pastes" {
   }
 }
 
+test "pieces of a code are joined within a message too" {
+  keys = each(
+    "C4: {pasted("6N4T2-")}{pasted("2262A-")}{pasted("6SZAY\n")}",
+    "C4: 6N4T2-22A-6SZAY{"\x1b[D".repeat(7)}{pasted("62")}",
+    "C4: N4T2-2262A-6SZAY{"\x1b[D".repeat(16)}{pasted("6")}",
+  )
+  expect_field_holds(Player.new(:archivist), keys, nine)
+}
+
+test "the dialog keeps its cursor through a refusal, and can undo a paste" {
+  var arc = Player.new(:archivist)
+  expect arc.press("e2426A-223J2-AHBXH\x1b[D\r").contains("A character is mistyped.")
+  _ = arc.press("\x12\x7fL{pasted("oops")}\x1f\r")
+  expect numbers(arc.state.shown()) == five_numbers
+}
+
 type Pick = Int where 0 <= it < 4
 type Piece = their_card | their_list(Pick) | my_card | my_list(Pick) | typo(Pick) | other_seed(Pick)
 

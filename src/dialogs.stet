@@ -2,6 +2,7 @@
 import extra/term_ui as ui
 import ./clue { clue_ids }
 import ./desk { CodeEntry, Confirmation, Desk, ListChoice }
+import ./field { Field }
 import ./hints
 import ./message
 import ./museum { ObjectId }
@@ -64,28 +65,29 @@ fn clue_card(edit state: Desk) {
   })
 }
 
-fn enter_code(edit state: Desk, take entry: CodeEntry) {
-  // Added to what was refused, a new message would get its blame, or run into its last word.
+fn enter_code(edit state: Desk, entry: CodeEntry) {
+  var input = entry.field else Field.holding(entry.typed)
+
+  // Added to what was refused, a new message would get its blame.
   var is_replaced = false
   ui.intercept_keys(event => {
     :paste(typed) = event else return false
     if entry.problem.is_empty() or message.is_fragment(typed) { return false }
 
-    // Line breaks become spaces, as they do in the field.
-    (entry.typed, is_replaced) = (typed.replace("\r", " ").replace("\n", " "), true)
+    (input, is_replaced) = (Field.holding(typed), true)
     true
   })
 
   ui.dialog("enter code", "Enter your partner's code", gap: 1, () => {
-    is_submitted = ui.text_input("code", edit entry.typed, placeholder: "XXXXX-XXXXX-XXXXX")
+    is_submitted = input.show()
     if not entry.problem.is_empty() {
       ui.text("{entry.problem} No turn was used.", style: styles.bad)
     }
 
     hints.show([("Enter", "open it"), ("Esc", "back")])
 
-    state.dialog = :enter_code(entry)
-    if is_submitted or is_replaced { state.enter_code(entry.typed) }
+    if is_submitted or is_replaced { state.enter_code(input.text()) }
+    if edit state.dialog is some(:enter_code(still_open)) { still_open.field = input }
     if ui.is_pressed(:escape) { state.dialog = none }
   })
 }

@@ -207,6 +207,36 @@ pub fn on_one_line(text: Str) -> Text {
   text.replace("\r\n", " ").replace("\r", " ").replace("\n", " ").replace("\t", " ")
 }
 
+// What to put between `before` and `after` for a paste. It gets a space on each side where it would
+// touch other text, unless it's a piece of a code that's being put together.
+pub fn set_apart(before: Str, pasted: Str, after: Str) -> Text {
+  if pasted.is_empty() or is_piece(before, pasted, after) { return pasted }
+  "{gap_between(before, pasted)}{pasted}{gap_between(pasted, after)}"
+}
+
+// A second space would turn a line break in a code into more than one slip.
+fn gap_between(left: Str, right: Str) -> Str {
+  is_apart = left.is_empty() or right.is_empty() or left.ends_with(" ") or right.starts_with(" ")
+  if is_apart { "" } else { " " }
+}
+
+// Joined on, it's all within a code's blocks, which reach at least as far as the first dash.
+fn is_piece(before: Str, pasted: Str, after: Str) -> Bool {
+  near = before.last_bytes(code_size)
+  joined = "{near}{pasted}{after.first_bytes(code_size)}"
+  for start in 0..=near.size {
+    for end in max(near.size + pasted.trim_end().size, start + block_step)..=start + code_size {
+      blocks = joined.bytes.slice(start, end) else break
+      is_cut_short = is_block_at(joined.bytes, end - 1) and is_block_at(joined.bytes, end)
+      if starts_word(joined.bytes, start) and fits_blocks(blocks, 0) and not is_cut_short {
+        return true
+      }
+    }
+  }
+
+  false
+}
+
 // It has too few letters and digits to hold a code.
 pub fn is_fragment(text: Str) -> Bool {
   text.bytes.count(byte => is_block_byte(byte)) < code.digit_count
