@@ -1,5 +1,5 @@
 // Pasting whole messages. The codes are for "paper moon", as the Archivist sees them.
-import ./player { Player, pasted }
+import ./player { Player, pasted, right }
 import ./seed
 
 const card = "UNB4W-65MMT-EBMMC"
@@ -240,6 +240,33 @@ test "a line break or Tab that's typed in the dialog keeps a code apart from the
   screen = arc.press("")
   for label in ["C1", "C2", "C3", "C4"] { expect screen.contains("  {label} ") }
   expect numbers(arc.state.shown()) == nine_numbers and screen.contains("1 exchange,")
+}
+
+const greeting = "My card is {card}, and here's {nine}"
+
+test "a paste closes the help, your card or a notice, and is entered" {
+  var arc = Player.new(:archivist)
+  (keys, shown) = each(("?", "The aim"), ("k", own_card), ("s", "Your shortlist is empty"))
+  expect arc.press(keys).contains(shown)
+
+  screen = arc.press(pasted(greeting))
+  for label in ["C1", "C2", "C3", "C4"] { expect screen.contains("  {label} ") }
+  expect not screen.contains(shown) and screen.contains("1 exchange,")
+  expect numbers(arc.state.shown()) == nine_numbers
+}
+
+test "the dialogs for naming, sending and choosing a list ignore a paste" {
+  var arc = Player.new(:archivist)
+  (keys, question) = each(
+    ("n", "Is it No. 1,"),
+    ("n{right}", "Now Enter"),
+    (" s", "Make a code"),
+    (pasted("{card} {five}") + "2", "Choose the list"),
+  )
+  screen = arc.press(keys)
+  before = copy arc.state
+  expect screen.contains(question) and arc.press(pasted(greeting)) == screen
+  expect arc.state == before
 }
 
 const short_messages: List<Text> = [

@@ -91,6 +91,17 @@ test "the codes from pasted messages are there after a quit" with scenarios {
   })
 }
 
+test "a paste on the help that a new game opens with is entered and saved" with scenarios {
+  on_machine(() => {
+    ann = start(`"paper moon" archivist`)
+    press(ann, "", "The aim")
+    press(ann, pasted("My card is UNB4W-65MMT-EBMMC, and here's 6N4T2-2262A-6SZAY"), "C4 Nothing")
+
+    main_host().power_loss()
+    press(start(`"paper moon" archivist`), "", "Code 1, received: 9 objects")
+  })
+}
+
 test "a message that arrives as keys names no object and sends no list" with scenarios {
   keys = each(
     "Any luck? Here is C4: 2426A-223J2-AHBLH",
