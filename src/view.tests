@@ -261,6 +261,39 @@ test "a card brings up none of the partner's facts but the groups that their clu
   }
 }
 
+test "whatever keys came before, a paste is entered as on the catalog, unless a question is open" (
+  role: Role,
+  choices: List<u8>,
+) {
+  set_time_limit(120s)
+  start = Player.new(role).state
+  var ben = Player.new(role.partner())
+  _ = ben.press("a")
+  (card, sent) = (ben.clue_card(), ben.send())
+  texts = [sent, "My card is {card}, and here's {sent}", "{card} and {sent}X", "No code yet"]
+
+  // The field that e opens has its own rules for a paste.
+  drawn = choices.first_items(20).map(choice => busy_keys[Int(choice) % busy_keys.size])
+  keys = drawn.filter(key => key != "e").join("")
+  for last_key in ["", "?", "k", "s"] {
+    for text in texts {
+      var ann = Player.at(start, 24)
+      _ = ann.press(keys + last_key)
+
+      is_asking = ann.state.dialog is some(:send(_) | :name(..) | :choose_list(_))
+      var expected = copy ann.state
+      if not is_asking and expected.game.named is none {
+        (expected.dialog, expected.is_reading_help) = (none, false)
+        expected.enter_code(text)
+      }
+
+      _ = ann.press(pasted(text))
+      if edit ann.state.dialog is some(:enter_code(entry)) { entry.field = none }
+      expect ann.state == expected
+    }
+  }
+}
+
 test "the help fits on the screen, and closes again" {
   var ann = Player.new(each(Role.all))
   screen = ann.press("?")
