@@ -34,7 +34,7 @@ You take turns, and can't send the same list twice: if two clues name one group,
 | x, r | in a filter, put your own mark on a value or take it off, or clear your marks there |
 | Space | shortlist an object, or in a filter all five with that value; again to take them off |
 | a, c | make the shortlist just what's left on this page, or clear it |
-| s, e | send the shortlist, or enter your partner's code, card or whole message (pasting works without `e` too) |
+| s, e | send the shortlist, or enter your partner's code, card or whole message (pasting works without `e` too, and on the help, your card or a notice) |
 | n | name the selected object |
 | → and then Enter | confirm sending or naming |
 | ?, q | help, quit |
@@ -98,6 +98,7 @@ The puzzle, its ending and saves
 - No plain text, typed or pasted, names an object or sends a list. Drawn text is tried on the catalog, the help, your card and the dialogs for entering, sending and naming.
 - Which page a message opens, that your own and mistyped codes in one are passed over, and what the game says of them. Drawn messages agree with entering their codes by hand.
 - In a message, a code or card of your partner's with one slip gets a notice, or a refusal if no good code is beside it. Every place in a code is tried, on drawn codes, with dashes, line breaks and emoji among the slips.
+- A paste closes the help, your card or a notice, and is entered as on the catalog. The dialogs for sending, naming and choosing a list ignore it.
 - After `e`, pasted messages stay apart, a line break or Tab is a space, and a code opens when it's pasted in pieces.
 - A code with a letter or digit doubled or swapped with the next, or a code or card for another seed, is refused. The last two rest on a 19-bit seal.
 - Every move is saved. Drawn games come back the same on every page after a quit, a signal, a kill or a power cut, and a send is tried with simulated crashes and disk faults. There are also tests of a full disk, several windows at once and a damaged file.

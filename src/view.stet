@@ -15,6 +15,7 @@ pub fn show(edit state: Desk) {
   title_bar(state.game)
   if state.game.verdict() is some(verdict) { return ending.show(state.game, verdict) }
 
+  handle_paste(edit state)
   if state.is_reading_help {
     if help.show(state.game.role) { state.is_reading_help = false }
     return
@@ -27,15 +28,26 @@ pub fn show(edit state: Desk) {
   if state.dialog is none { handle_keys(edit state) } else { dialogs.show(edit state) }
 }
 
-fn handle_keys(edit state: Desk) {
+// A paste closes whatever is only there to be read.
+fn handle_paste(edit state: Desk) {
   ui.intercept_keys(event => {
-    match event {
-      // Tab would otherwise move the focus, which the arrows do here.
-      :key(:tab, mods) => state.turn_page(if mods.has_shift { -1 } else { 1 })
-      :paste(typed) => state.enter_code(typed)
-      else => return false
+    :paste(typed) = event else return false
+    match state.dialog {
+      none | some(:notice(_) | :clue_card) => {}
+      some(:enter_code(_) | :send(_) | :name(..) | :choose_list(_)) => return false
     }
 
+    state.is_reading_help = false
+    state.enter_code(typed)
+    true
+  })
+}
+
+fn handle_keys(edit state: Desk) {
+  // Tab would otherwise move the focus, which the arrows do here.
+  ui.intercept_keys(event => {
+    :key(:tab, mods) = event else return false
+    state.turn_page(if mods.has_shift { -1 } else { 1 })
     true
   })
 

@@ -76,6 +76,9 @@ fn paste_messages() {
         pasted("Here's C4 (2426A-223J2-AHBLH){quote.repeat(10_000)}"),
         "Code 2, received: 9 objects",
       ),
+      (pasted("2426A-223J2-AHB;H {quote}".repeat(10_000)), "and 9999 more"),
+      (pasted("Again:\r2426a-223j2-ahblh."), "Code 1, received: 5 objects"),
+      ("e{pasted(quote.repeat(10_000))}{pasted("6N4T2-2262A-6SZAY")}\r", "Code 2, received"),
       ("e{pasted("Again:\r2426a-223j2-ahblh.")}\r", "Code 1, received: 5 objects"),
     ],
     "messages",
