@@ -152,6 +152,13 @@ test "a code with one slip is named, and a quoted list doesn't pass for it" {
   expect notice.contains("A character is mistyped.") and notice.contains("1 exchange,")
 }
 
+// tmux turns each LF of a paste into a CR, even one that follows a CR.
+test "a line break in a code is one slip, even if it arrives as two CRs" {
+  var arc = Player.new(:archivist)
+  paste = pasted("C4: 2426A-\r\r223J2-AHBLH\r\r> {nine}")
+  expect arc.press(each(paste, "e{paste}\r")).contains("2426A- 223J2-AHBLH was refused.")
+}
+
 test "a message with just a slip is refused as mistyped" {
   var arc = Player.new(:archivist)
   screen = arc.press(pasted(each("Here's C4: 2426A-223J2-AHB;H", "For C2 and C3: {nine}1️⃣")))
@@ -449,6 +456,7 @@ const odd_characters: List<Text> = [
   "\n",
   "\r",
   "\r\n",
+  "\r\r",
   "\u{a0}",
   "\u{200b}",
   "\u{2011}",
