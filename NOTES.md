@@ -26,7 +26,7 @@ None.
 - A message's new codes are entered in the order that they appear. A new card shows the board, and the last new list's page opens. Your own side's codes and those already entered are passed over, and the words never apply a clue.
 - If a message has nothing new, the last of your partner's codes in it opens again, for free.
 - A message with none of your partner's codes is refused, and stays in the dialog. The reason is that of its first bad code, or else that its codes are your own side's, or else that no code was found.
-- A slip is one character changed, lost or added, where an emoji or a CR LF is one character. In a message, its reason is always "A character is mistyped", and the notice shows it as it was written.
+- A slip is one character changed, lost or added, where an emoji or a run of line breaks is one character. In a message, its reason is always "A character is mistyped", and the notice shows it as it was written.
 - Hyphenated words such as "black-white-green" aren't reported as a bad code, unless they have a numeral or are all in capitals.
 - After `e`, a paste goes into the field, and waits for Enter. But while a refusal is showing, a paste with 15 or more letters and digits takes the refused text's place, and is entered at once.
 - In that field, a paste gets a space on each side where it would touch other text. But a piece of a code is joined on, if the two then read as a code's blocks at least as far as the first dash. A line break or Tab is one space.

@@ -8,6 +8,9 @@ import ./seed { Seed }
 const code_size = 17
 const block_step = 6
 
+// A run of these is one line break, since a terminal may paste a CR LF as two CRs.
+const line_breaks = ascii_set("\r\n")
+
 // Other scripts' letters don't count, since many languages put no space around a word.
 fn is_block_byte(byte: u8) -> Bool { byte.is_letter() or byte.is_digit() }
 
@@ -155,11 +158,12 @@ fn end_of_slip(game: Seed, sender: Role, text: Str, start: Size) -> Size? {
 }
 
 // How many bytes a slip at the start of `rest` may take. A lost character takes none, and an emoji
-// or a CR LF is one character to a person, though it's several Chars.
+// or a line break is one character to a person, though it may be several Chars.
 fn slip_sizes(rest: Str) -> List<Size> {
   var sizes: List<Size> = [0]
   if rest.bytes.decode_char(0) is some((_, size)) { sizes.push(size) }
   sizes.push_unique(unicode.first_graphemes(rest, 1).size)
+  sizes.push_unique(rest.bytes.skip(0, line_breaks))
   sizes
 }
 
@@ -204,7 +208,13 @@ pub fn refusal(game: Seed, sender: Role, text: Str) -> BadCode {
 
 // Each line break or tab becomes one space.
 pub fn on_one_line(text: Str) -> Text {
-  text.replace("\r\n", " ").replace("\r", " ").replace("\n", " ").replace("\t", " ")
+  var line = "", start = 0
+  while text.bytes[start..].find_in(line_breaks) is some(length) {
+    line.add("{text[start..start + length]} ")
+    start = text.bytes.skip(start + length, line_breaks)
+  }
+
+  (line + text[start..]).replace("\t", " ")
 }
 
 // What to put between `before` and `after` for a paste. It gets a space on each side where it would
