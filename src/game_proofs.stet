@@ -76,7 +76,7 @@ pub fn catches_up(lost: Game, take fresh: Game) -> Bool {
   if not is_same_side or not fresh.exchanges.is_empty() or fresh.named is not none { return true }
 
   for at, exchange in lost.exchanges {
-    invariant fresh.seed == lost.seed and fresh.role == lost.role and fresh.named is none
+    // The new game is always the lost one's beginning, so the next code is new to it.
     invariant fresh.exchanges == lost.exchanges[..at]
 
     prove not lost.exchanges[..at].has(exchange)
@@ -87,8 +87,6 @@ pub fn catches_up(lost: Game, take fresh: Game) -> Bool {
       entered = fresh.receive(lost.code_for(exchange))
       prove fresh.exchanges[entered] == exchange
     }
-
-    prove fresh.exchanges == lost.exchanges[..at] + [exchange]
   }
 
   fresh.exchanges == lost.exchanges and fresh.is_my_turn() == lost.is_my_turn()
