@@ -46,7 +46,7 @@ If your save is damaged or lost, a new game can't know what you sent before. To 
 1. Begin with no save. Quit, and remove the game's file if there is one, even if you've already started again. It's in the folder given above, its name ends in your side, such as `-archivist.json`, and it has the seed inside. If it's damaged, the game names it.
 2. Go through the chat in its first order, one code at a time. Don't paste it all at once.
 3. Enter each of your partner's codes, and their card.
-4. At each of your own codes, shortlist the same objects and send them again. You'll get the code that's in the chat, so there's no need to message it. If you've forgotten the objects, they're on your partner's page for that code.
+4. Where one of your own lists first appears, shortlist the same objects and send them again. You'll get the code that's in the chat, so there's no need to message it. If you've forgotten the objects, they're on your partner's page for that code.
 
 Unless your codes crossed, you then have the same lists, score and turn as before. Apply your clues and make your marks again. This is also the way out if each of you is told that it's the other's turn.
 
@@ -108,7 +108,7 @@ The puzzle, its ending and saves
 - A number emoji such as 2️⃣ counts as a digit, so a code that it comes straight after is refused as mistyped.
 - In a message, a code with worse damage than one slip may pass as words, and then a quoted list may open instead. So may another seed's code that has a lower-case letter and no numeral.
 - A slip is told from words by the code's seal. So at most about one in 70,000 phrases like "black-white-green" gets a notice.
-- Most terminals mark pastes ("bracketed paste"). On one that doesn't, a message can't name an object or send a list, but its letters still act as the other keys. They may change your shortlist, marks or board, or quit. Press `e` first there, and paste one line at a time.
+- Most terminals mark pastes ("bracketed paste"). On one that doesn't, a message can't name an object or send a list, but its letters still act as the other keys. They may change your shortlist, marks or board, or quit. Press `e` first there, and paste one line at a time. A line break is the Enter key there too, so one that comes straight after you've pressed → does confirm.
 - You can both be left waiting if one of you starts again and goes through the codes in another order. The game can't tell, but its notice gives the way out, which is in "Starting again" above.
 - The Turkish i and invisible characters make other seeds. "ışık" and "IŞIK" give different museums, and so does a direction mark that's copied from a message. Compare your museums' names.
 - About one in 500,000 swaps of neighboring characters passes as another shortlist's code. So does about one in 500,000 of another seed's codes or cards.
