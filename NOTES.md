@@ -8,17 +8,14 @@ None.
 2. Our clues together fit exactly one object, and either set alone leaves several. A "Something" clue's own group counts toward those.
 3. I see only my half of the facts until the game ends, and each of my clues is about a fact that only my partner sees.
 4. A code restores exactly the shortlist that was sent.
-5. A code of either kind, a shortlist's or a clue card, is refused with one mistyped character, and a refused code costs no turn.
-6. We take turns, no code is counted twice, and we're never both left waiting, unless one of us has started again and hasn't caught up as the game says.
+5. A code or card with one mistyped character is refused, and a refusal costs no turn. In a message, my partner's code with one slip is never passed over in silence.
+6. We take turns, no code is counted twice, and we're never both left waiting, unless one of us has started again and hasn't caught up as the game says. Unless our codes crossed, catching up gives me the same lists, score and turn as if I'd never lost my save.
 7. If I quit and come back tomorrow, my game is as I left it.
 8. A card shows exactly my partner's clues, and never costs a turn.
 9. With all four of my partner's clues applied, each group clue to a list that serves it, and no marks of my own, my catalog holds exactly the objects that fit those four.
 10. Undoing a clue brings back just the values that nothing else rules out.
 11. Pasting a message leaves me with the same lists, card, score and turn as entering my partner's codes from it one by one.
-12. Whatever was accepted before there were messages is still accepted, with the same result.
-13. No plain text, typed or pasted, ever names an object or sends a list.
-14. A code of my partner's with one slip in it is never passed over in silence.
-15. Unless our codes crossed, catching up as the game says gives me the same lists, score and turn as if I'd never lost my save.
+12. No plain text, typed or pasted, ever names an object or sends a list.
 
 ## Other rules
 - A seed is any text that isn't blank. Case, extra spaces and how an accent is encoded don't matter, apart from the Turkish i. Invisible characters and punctuation do, so ' and ’ differ.
