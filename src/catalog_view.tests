@@ -4,7 +4,7 @@ import ./clue { Clue, ClueId }
 import ./code
 import ./facts { Role }
 import ./game { Game }
-import ./player { Player, confirm, down, left, pasted, right, tall, up }
+import ./player { Player, cells, confirm, down, left, pasted, right, single_spaced, tall, up }
 import ./puzzle { Card }
 import ./shortlist { Shortlist }
 
@@ -234,7 +234,7 @@ fn Model.apply(edit self, at: ClueId, choice: u8) -> Text {
 fn panel_lines(screen: Str, panel: Int) -> List<Text> {
   screen.lines()
     .filter(line => line.starts_with("│"))
-    .map(line => line.replace("│", "|").split('|').list()[1 + 2 * panel].words().list().join(" "))
+    .map(line => single_spaced(cells(line)[1 + 2 * panel]))
     .filter(words => not words.is_empty())
 }
 

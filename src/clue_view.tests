@@ -1,13 +1,10 @@
 // The clue card and the board, as two partners use them.
-import ./code
 import ./facts { Facet, Role }
-import ./player { Player, confirm, down, left, pasted, right, up }
-import ./shortlist { Shortlist }
+import ./player { Player, cells, confirm, down, left, pasted, right, single_spaced, up }
+import ./samples { list_of, numbers }
 
 // The four rows of clues, with single spaces.
-fn clue_rows(screen: Str) -> List<Text> {
-  screen.lines()[17..21].map(line => line.words().list().join(" "))
-}
+fn clue_rows(screen: Str) -> List<Text> { screen.lines()[17..21].map(line => single_spaced(line)) }
 
 test "the partner's clues show once their card is entered, and either may still begin" {
   var con = Player.new(:conservator), arc = Player.new(:archivist)
@@ -67,11 +64,6 @@ test "a card is no exchange, however often or late it's entered" {
   }
 }
 
-// The objects' numbers, as players see them.
-fn numbers(list: Shortlist) -> List<Int> { list.ids().map(id => id + 1) }
-
-fn list_of(wanted: [Int]) -> Shortlist { Shortlist.matching(id => wanted.has(id + 1)) }
-
 test "a clue's key shortlists its group whatever is crossed out, or takes it off" {
   var con = Player.new(:conservator)
   _ = con.press("{left}" + "x{down}".repeat(10) + "123")
@@ -109,17 +101,13 @@ fn warnings_on(screen: Str) -> List<Text> {
   (_, some(rest)) = screen.cut_text("Is it No. ") else panic("no question on {screen}")
   lines = rest.cut_text("Right or wrong").0.lines()
   lines[1..lines.size - 1]
-    .map(line => "{line.replace("│", "|").split('|').list()[2].trim()}")
+    .map(line => "{cells(line)[2].trim()}")
     .filter(line => not line.is_empty())
 }
 
 fn Player.turn_to_catalog(edit self) -> Text {
   while not @press("").contains("Catalog: ") { _ = @press("\t") }
   @press("")
-}
-
-fn Player.receive(edit self, wanted: [Int]) {
-  _ = @press(pasted(code.encode(@state.game.seed, @state.game.role.partner(), list_of(wanted))))
 }
 
 fn archivist_with_card(words: Str) -> Player {
@@ -178,7 +166,7 @@ test "a wrong list is taken at its word, and choosing another replaces it" {
 
   _ = arc.press(" ")
   _ = arc.send()
-  arc.receive([2, 15, 22, 32, 46])
+  arc.receive(list_of([2, 15, 22, 32, 46]))
   offer = arc.press("4")
   expect offer.contains("Code 1, 5 objects: 6, 16, 24, 34, 36") and not offer.contains("Code 2")
   expect offer.contains("Code 3, 5 objects: 2, 15, 22, 32, 46")
@@ -193,7 +181,7 @@ test "a wrong list is taken at its word, and choosing another replaces it" {
 
 test "any of a great many lists can be chosen" {
   var arc = archivist_with_card("paper moon")
-  for number in 1..=30 { arc.receive([number]) }
+  for number in 1..=30 { arc.receive(list_of([number])) }
   offer = arc.press("2")
   expect offer.contains("Code 30, 1 object: 30") and offer.contains("Enter apply")
   expect clue_rows(arc.press("{up.repeat(29)}\r"))[1].ends_with("✓ code 1")
@@ -204,7 +192,7 @@ test "the longest clue fits on both screens" {
   var con = Player.new(:conservator, "game 207"), arc = Player.new(:archivist, "game 207")
   expect arc.press("").contains(longest)
   expect con.press(pasted(arc.clue_card())).contains(longest)
-  for number in 1..=10 { con.receive([number]) }
+  for number in 1..=10 { con.receive(list_of([number])) }
   screen = con.press("2\r3\r4\r")
   expect screen.contains(longest) and screen.count("✓ code 10") == 3
 }
@@ -249,7 +237,7 @@ test "naming warns of clues against the object and clues that aren't applied, bu
 
 test "naming warns of clues about either fact, and not of your own marks" {
   var arc = archivist_with_marks()
-  arc.receive([6, 19])
+  arc.receive(list_of([6, 19]))
   expect warnings_on(arc.press("n")) == ["C2, C3 and C4 aren't applied."]
   expect warnings_on(arc.press("n2\r4\rn")) == ["C2 and C4 rule it out.", "C3 isn't applied."]
 }

@@ -1,6 +1,5 @@
 import ./museum { ObjectId }
-
-fn seed_of(words: Str) -> Seed { Seed.parse(words) else panic("no words") }
+import ./samples { seed_of }
 
 fn sample_list() -> Shortlist { Shortlist.matching(id => id is 0 | 7 | 23 | 49) }
 

@@ -1,16 +1,9 @@
 // Pasting whole messages. The codes are for "paper moon", as the Archivist sees them.
 import ./player { Player, pasted, right }
-import ./seed
-
-const card = "UNB4W-65MMT-EBMMC"
-const own_card = "SVKFD-LHP67-MAM7L"
-const nine = "6N4T2-2262A-6SZAY"
-const five = "2426A-223J2-AHBLH"
-const own_list = "A7N8E-N2M2A-DUW6T"
-const nine_numbers: List<Int> = [3, 8, 10, 12, 16, 19, 20, 38, 49]
-const five_numbers: List<Int> = [7, 18, 24, 36, 45]
-
-fn numbers(list: Shortlist) -> List<Int> { list.ids().map(id => id + 1) }
+import ./samples {
+  five, five_numbers, just, mistyped_five, nine, nine_numbers, numbers, own_card, own_list, seed_of,
+  their_card,
+}
 
 // The keys for entering a message, either straight or through the dialog. Terminals differ in how
 // they end a pasted line.
@@ -37,7 +30,7 @@ test "a code is picked out of a message, whose words apply no clue" {
 
 test "a card and a list come in one message, and a reply's quoted codes are passed over" {
   var arc = Player.new(:archivist)
-  first = each_way_to_paste("Morning! My card is {card}\n{nine}\nThat one serves C2 and C3.")
+  first = each_way_to_paste("Morning! My card is {their_card}\n{nine}\nThat one serves C2 and C3.")
   for _ in 0..2 {
     screen = arc.press(first)
     expect screen.contains("Board: ") and screen.count(" apply") == 4
@@ -80,10 +73,10 @@ test "several lists are entered in order, and the last new one opens" {
 
 test "a quoted card or list shows again only if it's last and nothing is new" {
   (earlier, text, is_on_board, title) = each(
-    (card, "{nine}\n> {card}", false, "Code 1"),
-    (nine, "{card}\n> {nine}", true, "Catalog:"),
-    ("{card} {nine}", "{card}, {nine}", false, "Code 1"),
-    ("{card} {nine}", "{nine}, {card}", true, "Catalog:"),
+    (their_card, "{nine}\n> {their_card}", false, "Code 1"),
+    (nine, "{their_card}\n> {nine}", true, "Catalog:"),
+    ("{their_card} {nine}", "{their_card}, {nine}", false, "Code 1"),
+    ("{their_card} {nine}", "{nine}, {their_card}", true, "Catalog:"),
   )
   var arc = Player.new(:archivist)
   _ = arc.press(pasted(earlier))
@@ -101,7 +94,7 @@ test "the dialog keeps a code apart from the words next to it" {
 test "a typo that makes a spaced code look like a message is still refused" {
   var arc = Player.new(:archivist)
   before = copy arc.state.game
-  screen = arc.press(pasted(each("6 {nine}", "{nine} y", "U-{card}")))
+  screen = arc.press(pasted(each("6 {nine}", "{nine} y", "U-{their_card}")))
   expect screen.contains("A code has 15 letters and digits.") and arc.state.game == before
 }
 
@@ -111,15 +104,13 @@ test "any other word of one character is ignored" {
   expect numbers(arc.state.shown()) == nine_numbers
 }
 
-const mistyped = "2426A-223J2-AHBLX"
-
 test "a bad code beside good ones is named, and costs nothing" {
   (bad, rest, reason) = each(
-    (mistyped, "", "A character is mistyped."),
+    (mistyped_five, "", "A character is mistyped."),
     ("2426A-223J2-AHB1H", "", "A character is mistyped."),
     ("2426A-223J2-A0B1H", "", "Codes have only"),
     ("32222-22222-8UJA9", "", "That code is garbled"),
-    (mistyped, "{own_list} 32222-22222-8UJA9", "and 1 more."),
+    (mistyped_five, "{own_list} 32222-22222-8UJA9", "and 1 more."),
   )
   var arc = Player.new(:archivist)
   if each(true, false) { _ = arc.press(pasted(nine) + "\t") }
@@ -132,7 +123,7 @@ test "a bad code beside good ones is named, and costs nothing" {
 test "a message with just a bad code of your partner's says what's wrong with it" {
   var arc = Player.new(:archivist)
   before = copy arc.state.game
-  screen = arc.press(pasted(each("C4: {mistyped}.", "> {own_list}\n{mistyped}")))
+  screen = arc.press(pasted(each("C4: {mistyped_five}.", "> {own_list}\n{mistyped_five}")))
   expect screen.contains("A character is mistyped. No turn was used.") and arc.state.game == before
 }
 
@@ -206,7 +197,7 @@ test "a message that's pasted over a refusal takes its place" {
   expect screen.contains("No code was found.") and not screen.contains("Thanks")
   expect screen.contains("0 exchanges") and not arc.state.game.has_card()
 
-  _ = arc.press(pasted("{card}\n{nine}") + each("", "\r"))
+  _ = arc.press(pasted("{their_card}\n{nine}") + each("", "\r"))
   expect arc.state.game.has_card() and numbers(arc.state.shown()) == nine_numbers
   expect arc.state.dialog is none
 }
@@ -220,7 +211,7 @@ test "a code that's broken over lines is accepted in the dialog, even after a re
 
 test "a refused message can be corrected, by keys or by a paste" {
   var arc = Player.new(:archivist)
-  _ = arc.press(each_way_to_paste("Here's C4\n{mistyped}"))
+  _ = arc.press(each_way_to_paste("Here's C4\n{mistyped_five}"))
   _ = arc.press("\x7f" + each("H", pasted("H")) + "\r")
   expect numbers(arc.state.shown()) == five_numbers
 }
@@ -243,13 +234,13 @@ const separator_keys: List<Text> = ["\n", "\t", "\x1b\r"]  // Ctrl-J, Tab and Al
 
 test "a line break or Tab that's typed in the dialog keeps a code apart from the next word" {
   var arc = Player.new(:archivist)
-  arc.session.send_keys("e{card}{each(separator_keys)}and {nine}\r")
+  arc.session.send_keys("e{their_card}{each(separator_keys)}and {nine}\r")
   screen = arc.press("")
   for label in ["C1", "C2", "C3", "C4"] { expect screen.contains("  {label} ") }
   expect numbers(arc.state.shown()) == nine_numbers and screen.contains("1 exchange,")
 }
 
-const greeting = "My card is {card}, and here's {nine}"
+const greeting = "My card is {their_card}, and here's {nine}"
 
 test "a paste closes the help, your card or a notice, and is entered" {
   var arc = Player.new(:archivist)
@@ -268,7 +259,7 @@ test "the dialogs for naming, sending and choosing a list ignore a paste" {
     ("n", "Is it No. 1,"),
     ("n{right}", "Now Enter"),
     (" s", "Make a code"),
-    (pasted("{card} {five}") + "2", "Choose the list"),
+    (pasted("{their_card} {five}") + "2", "Choose the list"),
   )
   screen = arc.press(keys)
   before = copy arc.state
@@ -279,7 +270,7 @@ test "the dialogs for naming, sending and choosing a list ignore a paste" {
 const short_messages: List<Text> = [
   nine,
   "C4: {five}",
-  "{card} is my card",
+  "{their_card} is my card",
   own_list,
   "2426A-223J2-AHB;H",
   "see 6n4t2-2262a-6sza",
@@ -376,12 +367,9 @@ fn written(piece: Piece, current: Game) -> Text {
     :my_card => current.clue_card()
     :my_list(pick) => code.encode(chosen, mine, just(pick))
     :typo(pick) => "Z" + code.encode(chosen, theirs, just(pick))[1..]
-    :other_seed(pick) =>
-      code.encode(seed.Seed.parse("moon") else panic("no words"), theirs, just(pick))
+    :other_seed(pick) => code.encode(seed_of("moon"), theirs, just(pick))
   }
 }
-
-fn just(id: ObjectId) -> Shortlist { Shortlist.matching(other => other == id) }
 
 // The model enters the partner's new codes by hand, or else the last of their old ones.
 test "drawn messages leave the desk as entering their codes one by one does" (

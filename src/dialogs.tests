@@ -2,6 +2,7 @@
 import random
 import ./facts { Role }
 import ./player { Player, confirm, down, left, pasted, right }
+import ./samples { nine, own_list }
 
 // The keys that lead to each place where text can land. All have something to name and to send.
 table Place      | keys: Str {
@@ -34,7 +35,7 @@ fn plain_characters() -> List<Text> {
 }
 
 // Evenly drawn text would seldom open a dialog and then answer it.
-const likely: List<Text> = ["n", "s", "y", " ", "\t", "\r", "\n", "[C", " 6N4T2-2262A-6SZAY "]
+const likely: List<Text> = ["n", "s", "y", " ", "\t", "\r", "\n", "[C", " {nine} "]
 
 test "no plain text, typed or pasted, names an object or sends a list" (
   role: Role,
@@ -72,7 +73,7 @@ test "→ and then Enter sends, as the dialog says" {
   expect arc.press(right).contains("Now Enter make the code") and not arc.has_named_or_sent()
 
   screen = arc.press("\r")
-  expect screen.contains("A7N8E-N2M2A-DUW6T") and screen.contains("1 exchange,")
+  expect screen.contains(own_list) and screen.contains("1 exchange,")
 }
 
 test "→ and then Enter names, as the dialog says" {

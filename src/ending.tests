@@ -1,8 +1,7 @@
 // Two players solve whole puzzles as people would: they read the clues' words and the tallies off
 // their screens, and press keys. They never look at the program's own idea of a clue.
-import ./code
 import ./facts { Role }
-import ./player { Player, confirm, down, left, pasted, right }
+import ./player { Player, cells, confirm, down, left, right }
 import ./shortlist { Shortlist }
 
 // A value in a filter panel, whose column is 0 or 1.
@@ -13,7 +12,7 @@ fn read_filters(screen: Str) -> List<Entry> {
   for column in 0..2 {
     var family = ""
     for line in screen.lines()[2..15] {
-      cell = line.replace("│", "|").split('|').list()[3 + 2 * column].replace("✗", "x")
+      cell = cells(line)[3 + 2 * column].replace("✗", "x")
       if cell.starts_with(" ") or cell.starts_with("x ") {
         entries.push(Entry {
           column,
@@ -189,16 +188,11 @@ test "a wrong name's broken clues have their labels" {
     and screen.contains("A4 Nothing once ransomed")
 }
 
-fn receive(edit who: Player, list: Shortlist) {
-  current = who.state.game
-  _ = who.press(pasted(code.encode(current.seed, current.role.partner(), list)))
-}
-
 test "an object can be named from a code's page, and the ending compares the score with par" {
   (count, remark) = each((3, "Under par!"), (4, "Not a stamp"), (5, "There was a shorter way"))
   var ann = Player.new(:conservator)
   for other in 0..count {
-    receive(edit ann, Shortlist.matching(id => id == other or id == 24))
+    ann.receive(Shortlist.matching(id => id == other or id == 24))
   }
 
   screen = ann.press("{down}n{confirm}")

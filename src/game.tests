@@ -1,8 +1,6 @@
-fn new_game(role: Role) -> Game {
-  Game.new(Seed.parse("paper moon") else panic("no words"), role)
-}
+import ./samples { just, seed_of }
 
-fn just(id: ObjectId) -> Shortlist { Shortlist.matching(other => other == id) }
+fn new_game(role: Role) -> Game { Game.new(seed_of("paper moon"), role) }
 
 fn Game.send_code(edit self, list: Shortlist) -> Text {
   at = @send(list)

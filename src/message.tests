@@ -1,4 +1,4 @@
-const sample = "6N4T2-2262A-6SZAY"
+import ./samples { five, nine }
 
 test "a code is found whatever is around it, in either case" {
   (before, after) = each(
@@ -12,17 +12,16 @@ test "a code is found whatever is around it, in either case" {
     ("one\r", "\r\ntwo"),
     ("C2-", "--thanks"),
   )
-  written = each(sample, "6n4t2-2262a-6szay", "6n4T2-2262a-6SzAy")
+  written = each(nine, "6n4t2-2262a-6szay", "6n4T2-2262a-6SzAy")
   expect codes_in("{before}{written}{after}") == [written]
 }
 
 test "codes are found in order, as often as they appear" {
-  other = "2426A-223J2-AHBLH"
-  expect codes_in("{sample},{other}\n{sample}") == [sample, other, sample]
+  expect codes_in("{nine},{five}\n{nine}") == [nine, five, nine]
 }
 
 test "a word that's joined on by a dash doesn't hide a code" {
-  expect codes_in("lists-{sample}") == ["lists-6N4T2-2262A", sample]
+  expect codes_in("lists-{nine}") == ["lists-6N4T2-2262A", nine]
 }
 
 test "nothing else is taken for a code" {

@@ -1,10 +1,12 @@
 // A partner at a terminal of their own, for the tests of the screen.
 import extra/term_ui as ui
 import extra/tui
+import ./code
 import ./desk { Desk }
 import ./facts { Role }
 import ./game { Game }
-import ./seed { Seed }
+import ./samples { seed_of }
+import ./shortlist { Shortlist }
 import ./view
 
 pub const up = "\x1b[A"
@@ -16,8 +18,7 @@ pub const confirm = "\x1b[C\r"
 pub data Player { state: Desk, session: ui.Session }
 
 pub fn Player.new(role: Role, words: Str = "paper moon", rows: Size = 24) -> Player {
-  chosen = Seed.parse(words) else panic("no words")
-  Player.at(Desk { game: Game.new(chosen, role) }, rows)
+  Player.at(Desk { game: Game.new(seed_of(words), role) }, rows)
 }
 
 pub fn Player.at(take state: Desk, rows: Size) -> Player {
@@ -40,6 +41,11 @@ pub fn Player.frame_after(edit self, keys: Str) -> tui.Frame {
   @session.render((edit provider) => with ui.View = edit provider { view.show(edit state) })
 }
 
+// What stands between the upright borders on one line of the screen, from the left edge on.
+pub fn cells(line: Str) -> List<Text> { line.split_text("│").map(cell => "{cell}") }
+
+pub fn single_spaced(text: Str) -> Text { text.words().list().join(" ") }
+
 pub fn code_on(screen: Str) -> Text {
   (_, some(rest)) = screen.cut_text("to your partner: ") else panic("no code on {screen}")
   rest[..17]
@@ -47,6 +53,11 @@ pub fn code_on(screen: Str) -> Text {
 
 // Sends the shortlist, and reads its code off the screen.
 pub fn Player.send(edit self) -> Text { code_on(@press("s{confirm}")) }
+
+// Pastes the code that the partner would send for this list.
+pub fn Player.receive(edit self, list: Shortlist) {
+  _ = @press(pasted(code.encode(@state.game.seed, @state.game.role.partner(), list)))
+}
 
 // Reads this side's clue card off the screen.
 pub fn Player.clue_card(edit self) -> Text {

@@ -1,7 +1,8 @@
 import codec
 import sha256
+import ./samples { seed_of }
 
-fn puzzle_for(words: Str) -> Puzzle { Puzzle.from_seed(Seed.parse(words) else panic("no words")) }
+fn puzzle_for(words: Str) -> Puzzle { Puzzle.from_seed(seed_of(words)) }
 
 test "any seed gives a puzzle, and the same one each time" (words: Text) {
   chosen = Seed.parse(words) else return

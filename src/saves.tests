@@ -10,6 +10,7 @@ import ./clue { ClueId }
 import ./code
 import ./facts { Role }
 import ./player { Player, code_on, confirm, down, left, pasted, right, tall, up }
+import ./samples { five, nine, own_list, their_card }
 
 const save_path = "/home/ann/.local/state/half-a-catalog/9e78b43ea00edcac-archivist.json"
 
@@ -61,7 +62,7 @@ test "a game is as it was left, even after a power cut" with scenarios {
 test "a board and its marks are as they were left" with scenarios {
   on_machine(() => {
     ann = start(`"paper moon" archivist`)
-    press(ann, "\r{down} {left}{up}x{down.repeat(3)}x{right}eUNB4W-65MMT-EBMMC\r1", "30 of 50 left")
+    press(ann, "\r{down} {left}{up}x{down.repeat(3)}x{right}e{their_card}\r1", "30 of 50 left")
     press(ann, "\t", "Your shortlist: 1 object")
     before = screen_of(ann)
     leave(ann, :quit)
@@ -76,10 +77,9 @@ test "a board and its marks are as they were left" with scenarios {
 test "the codes from pasted messages are there after a quit" with scenarios {
   on_machine(() => {
     ann = start(`"paper moon" archivist`)
-    first = "Morning! My card is UNB4W-65MMT-EBMMC\r6N4T2-2262A-6SZAY\rThat one serves C2 and C3."
-    press(ann, "\r{pasted(first)}b234s{confirm}", "A7N8E-N2M2A-DUW6T")
-    reply =
-      "Here's C4 (2426A-223J2-AHBLH)\r> For A2 to A4: A7N8E-N2M2A-DUW6T\r> > 6N4T2-2262A-6SZAY"
+    first = "Morning! My card is {their_card}\r{nine}\rThat one serves C2 and C3."
+    press(ann, "\r{pasted(first)}b234s{confirm}", own_list)
+    reply = "Here's C4 ({five})\r> For A2 to A4: {own_list}\r> > {nine}"
     press(ann, pasted(reply), "Code 3, received: 5 objects")
     before = screen_of(ann)
     expect before.contains("3 exchanges") and before.contains("It's your turn")
@@ -95,7 +95,7 @@ test "a paste on the help that a new game opens with is entered and saved" with 
   on_machine(() => {
     ann = start(`"paper moon" archivist`)
     press(ann, "", "The aim")
-    press(ann, pasted("My card is UNB4W-65MMT-EBMMC, and here's 6N4T2-2262A-6SZAY"), "C4 Nothing")
+    press(ann, pasted("My card is {their_card}, and here's {nine}"), "C4 Nothing")
 
     main_host().power_loss()
     press(start(`"paper moon" archivist`), "", "Code 1, received: 9 objects")
@@ -103,11 +103,7 @@ test "a paste on the help that a new game opens with is entered and saved" with 
 }
 
 test "a message that arrives as keys names no object and sends no list" with scenarios {
-  keys = each(
-    "Any luck? Here is C4: 2426A-223J2-AHBLH",
-    "Two lists\r",
-    "eHere is C4: 2426A-223J2-AHBLH\rAny luck?",
-  )
+  keys = each("Any luck? Here is C4: {five}", "Two lists\r", "eHere is C4: {five}\rAny luck?")
   on_machine(() => {
     ann = start(`"paper moon" archivist`)
     press(ann, "\r", "0 exchanges")
@@ -148,16 +144,11 @@ test "a damaged file is reported and left alone" with scenarios {
   })
 }
 
-// As "paper moon" has them, in the chat's order.
-const first_code = "6N4T2-2262A-6SZAY"
-const my_code = "A7N8E-N2M2A-DUW6T"
-const last_code = "2426A-223J2-AHBLH"
-
-// Plays those three codes as the Archivist, empties the save, and then removes the file that the
-// game names. Returns what it said.
+// Plays the three sample lists as the Archivist, empties the save, and then removes the file that
+// the game names. Returns what it said.
 fn lose_save() -> Text {
   ann = start(`"paper moon" archivist`)
-  press(ann, "\r{pasted(first_code)}234s{confirm}{pasted(last_code)}", "3 exchanges")
+  press(ann, "\r{pasted(nine)}234s{confirm}{pasted(five)}", "3 exchanges")
   leave(ann, :quit)
 
   path = "/home/ann/.local/state/half-a-catalog/b14e378a03602969-archivist.json"
@@ -176,8 +167,8 @@ test "a damaged save says how to catch up, and that gives the turn back" with sc
     )
 
     ann = start(`"paper moon" archivist`)
-    press(ann, "\r{pasted(first_code)}234s{confirm}", my_code)
-    press(ann, pasted(last_code), "3 exchanges")
+    press(ann, "\r{pasted(nine)}234s{confirm}", own_list)
+    press(ann, pasted(five), "3 exchanges")
     expect screen_of(ann).contains("It's your turn")
   })
 }
@@ -186,7 +177,7 @@ test "someone who starts again in the wrong order is told the way out" with scen
   on_machine(() => {
     _ = lose_save()
     ann = start(`"paper moon" archivist`)
-    press(ann, "\r{pasted("{first_code} {my_code} {last_code}")}234s{confirm}", my_code)
+    press(ann, "\r{pasted("{nine} {own_list} {five}")}234s{confirm}", own_list)
     press(ann, "\t", "Waiting for your partner's code")
     press(ann, " s", "It's your partner's turn")
     expect screen_of(ann).contains("both waiting") and screen_of(ann).contains("no save")

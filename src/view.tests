@@ -1,6 +1,6 @@
 import random
 import ./facts { Facet, Role }
-import ./player { Player, confirm, down, left, pasted, right, up }
+import ./player { Player, cells, confirm, down, left, pasted, right, single_spaced, up }
 
 test "each partner sees their own facts and clues" {
   role = each(Role.all)
@@ -86,7 +86,7 @@ test "whitespace in place of any one character of a code isn't trimmed into a go
 test "a code can be pasted, with or without its dialog" {
   var ann = Player.new(:conservator), ben = Player.new(:archivist)
   _ = ann.press("a")
-  paste = "\x1b[200~{ann.send()}\r\x1b[201~"
+  paste = pasted("{ann.send()}\r")
   expect ben.press(each(paste, "e{paste}\r")).contains("received: 50 objects")
 }
 
@@ -94,7 +94,7 @@ test "a code is accepted with the whitespace that a messaging app puts around it
   var ann = Player.new(:conservator), ben = Player.new(:archivist)
   _ = ann.press("{down} ")
   space = each(" ", "\t", "\r\n", "\u{a0}", "\u{2028}\u{3000}")
-  screen = ben.press("\x1b[200~{space}{ann.send().lower_ascii()}{space}\x1b[201~")
+  screen = ben.press(pasted("{space}{ann.send().lower_ascii()}{space}"))
   expect screen.contains("received: 1 object,") and screen.contains("Impatient Doorknob")
 }
 
@@ -125,9 +125,7 @@ test "a shortlist that was sent before isn't passed off as a turn" {
 
 // The words in the open dialog, on one line.
 fn dialog_words(screen: Str) -> Text {
-  barred = screen.replace("│", "|")
-  cells = barred.lines().filter_map(line => line.split('|').get(2))
-  cells.join(" ").words().list().join(" ")
+  single_spaced(screen.lines().filter_map(line => cells(line).get(2)).join(" "))
 }
 
 data Post { sender: Role, list: Shortlist, code: Text }
@@ -219,43 +217,31 @@ const busy_keys: List<Text> = [
   "\x1b",
 ]
 
+// With their card, the groups that their clues name may show. Without it, nothing may.
 test "no keys and no size of window bring up the partner's facts" (
   role: Role,
   choices: List<u8>,
   size: (u8, u8)?,
 ) {
   set_time_limit(120s)
-  var ann = Player.new(role), ben = Player.new(role.partner())
-  _ = ben.press("a")
-  _ = ann.press("e{ben.send()}\r")
-  if size is some((columns, rows)) { ann.session.resize((columns, rows)) }
-  for choice in choices.first_items(40) {
-    screen = ann.press(busy_keys[Int(choice) % busy_keys.size])
-    if ann.state.game.named is not none { return }
-    for facet in role.partner().facets {
-      for value in 0..10 { expect not screen.contains(facet.value_name(value)) }
+  for has_card in [false, true] {
+    var ann = Player.new(role), ben = Player.new(role.partner()), allowed = ""
+    _ = ben.press("a")
+    _ = ann.press("e{ben.send()}\r")
+    if has_card {
+      _ = ann.press("e{ben.clue_card()}\r")
+      allowed = ben.state.game.half.clues.map(held => held.sentence()).join(" ")
     }
-  }
-}
 
-test "a card brings up none of the partner's facts but the groups that their clues name" (
-  role: Role,
-  choices: List<u8>,
-  size: (u8, u8)?,
-) {
-  set_time_limit(120s)
-  var ann = Player.new(role), ben = Player.new(role.partner())
-  _ = ben.press("a")
-  _ = ann.press("e{ben.send()}\re{ben.clue_card()}\r")
-  if size is some((columns, rows)) { ann.session.resize((columns, rows)) }
-  sentences = ben.state.game.half.clues.map(held => held.sentence()).join(" ")
-  for choice in choices.first_items(40) {
-    screen = ann.press(busy_keys[Int(choice) % busy_keys.size])
-    if ann.state.game.named is not none { return }
-    for facet in role.partner().facets {
-      for value in 0..10 {
-        name = facet.value_name(value)
-        expect sentences.contains(name) or not screen.contains(name)
+    if size is some((columns, rows)) { ann.session.resize((columns, rows)) }
+    for choice in choices.first_items(40) {
+      screen = ann.press(busy_keys[Int(choice) % busy_keys.size])
+      if ann.state.game.named is not none { break }
+      for facet in role.partner().facets {
+        for value in 0..10 {
+          name = facet.value_name(value)
+          expect allowed.contains(name) or not screen.contains(name)
+        }
       }
     }
   }
