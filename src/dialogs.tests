@@ -1,8 +1,11 @@
 // What it takes to name an object or send a list, neither of which can be undone.
 import random
+import tasks
+import server/scenarios
 import ./facts { Role }
+import ./machine { leave, on_machine, press, screen_of, start }
 import ./player { Player, confirm, down, left, pasted, right }
-import ./samples { nine, own_list }
+import ./samples { five, nine, own_list }
 
 // The keys that lead to each place where text can land. All have something to name and to send.
 table Place      | keys: Str {
@@ -89,4 +92,22 @@ test "text that comes after a → takes it back" {
   expect screen.contains("→ then Enter") and not ann.has_named_or_sent()
   _ = ann.press(confirm)
   expect ann.has_named_or_sent()
+}
+
+test "a message that arrives as keys names no object and sends no list" with scenarios {
+  keys = each("Any luck? Here is C4: {five}", "Two lists\r", "eHere is C4: {five}\rAny luck?")
+  on_machine(() => {
+    ann = start(`"paper moon" archivist`)
+    press(ann, "\r", "0 exchanges")
+    ann.type_text(keys)
+    _ = tasks.sleep(1s)
+    before = screen_of(ann)
+    leave(ann, :ctrl_c)
+
+    again = start(`"paper moon" archivist`)
+    press(again, "", "Bellwether")
+    for screen in [before, screen_of(again)] {
+      expect not screen.contains("Tell your partner to name") and not screen.contains("1→")
+    }
+  })
 }

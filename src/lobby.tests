@@ -1,3 +1,5 @@
+import server/scenarios { main_host }
+import ./machine { on_machine, press, start }
 import ./player { down }
 
 // Returns the choice, and whether the lobby has closed.
@@ -17,4 +19,12 @@ test "Enter takes the seed and the side" {
 test "a blank seed or no side is refused, and Esc leaves with no choice" {
   expect outcome(each(" {down}\r", "moon\r")) is (none, false)
   expect outcome("moon\x1b") is (none, true)
+}
+
+test "the lobby resumes a game by its seed" with scenarios {
+  on_machine(() => {
+    press(start("moon conservator"), "\r ", "★ 1")
+    main_host().power_loss()
+    press(start(""), "Moon{down}\r", "★ 1")
+  })
 }

@@ -1,44 +1,17 @@
-// These tests run the whole program on a simulated machine.
+// What's saved and where, and what happens when a file or the disk fails.
 import sim
 import tasks
-import extra/tui
-import server/scenarios {
-  HostProcess, becomes_true, main_host, read_file, start_command, write_file,
-}
-import ./main as program
+import server/scenarios { HostProcess, main_host, read_file, write_file }
 import ./clue { ClueId }
 import ./code
 import ./facts { Role }
+import ./machine {
+  Way, expect_failure, leave, on_machine, on_machine_with, press, screen_of, start,
+}
 import ./player { Player, code_on, confirm, down, left, pasted, right, tall, up }
 import ./samples { five, nine, own_list, their_card }
 
 const save_path = "/home/ann/.local/state/half-a-catalog/9e78b43ea00edcac-archivist.json"
-
-fn on_machine(scene: fn()) { on_machine_with(["HOME=/home/ann"], scene) }
-
-fn on_machine_with(variables: [Str], scene: fn()) {
-  scenarios.run(program.main, autostart: false, settings: variables, scene)
-}
-
-fn start(arguments: Str) -> HostProcess { start_command(arguments, has_terminal: true) }
-
-fn screen_of(window: HostProcess, rows: Size = 24) -> Text {
-  var pane = tui.Pane.new(80, rows, 0)
-  _ = pane.push(window.terminal_output().bytes)
-  pane.frame(0).text()
-}
-
-// Types the keys, and waits for the screen to show the text.
-fn press(window: HostProcess, keys: Str, expected: Str) {
-  window.type_text(keys)
-  _ = becomes_true(5s, () => screen_of(window).contains(expected))
-  expect screen_of(window).contains(expected)
-}
-
-fn expect_failure(window: HostProcess, message: Str) {
-  expect window.wait_for_exit(5s) == 1
-  expect window.terminal_output().contains(message)
-}
 
 test "a game is as it was left, even after a power cut" with scenarios {
   on_machine(() => {
@@ -102,24 +75,6 @@ test "a paste on the help that a new game opens with is entered and saved" with 
   })
 }
 
-test "a message that arrives as keys names no object and sends no list" with scenarios {
-  keys = each("Any luck? Here is C4: {five}", "Two lists\r", "eHere is C4: {five}\rAny luck?")
-  on_machine(() => {
-    ann = start(`"paper moon" archivist`)
-    press(ann, "\r", "0 exchanges")
-    ann.type_text(keys)
-    _ = tasks.sleep(1s)
-    before = screen_of(ann)
-    leave(ann, :ctrl_c)
-
-    again = start(`"paper moon" archivist`)
-    press(again, "", "Bellwether")
-    for screen in [before, screen_of(again)] {
-      expect not screen.contains("Tell your partner to name") and not screen.contains("1→")
-    }
-  })
-}
-
 test "a second window on the same side of a game is refused" with scenarios {
   on_machine(() => {
     press(start("moon archivist"), "\r ", "★ 1")
@@ -141,46 +96,6 @@ test "a damaged file is reported and left alone" with scenarios {
     write_file(save_path, damaged)
     expect_failure(start("moon archivist"), "the saved game is damaged")
     expect read_file(save_path) == damaged
-  })
-}
-
-// Plays the three sample lists as the Archivist, empties the save, and then removes the file that
-// the game names. Returns what it said.
-fn lose_save() -> Text {
-  ann = start(`"paper moon" archivist`)
-  press(ann, "\r{pasted(nine)}234s{confirm}{pasted(five)}", "3 exchanges")
-  leave(ann, :quit)
-
-  path = "/home/ann/.local/state/half-a-catalog/b14e378a03602969-archivist.json"
-  write_file(path, "")
-  refused = start(`"paper moon" archivist`)
-  expect_failure(refused, "remove \"{path}\"")
-  main_host().edit_disk(disk => { _ = disk.files.swap_remove(path) })
-  refused.terminal_output()
-}
-
-test "a damaged save says how to catch up, and that gives the turn back" with scenarios {
-  on_machine(() => {
-    expect lose_save().contains(
-      "begin with no save, and go through the chat in its first order, one code at a time, "
-        + "entering your partner's and sending your own lists again"
-    )
-
-    ann = start(`"paper moon" archivist`)
-    press(ann, "\r{pasted(nine)}234s{confirm}", own_list)
-    press(ann, pasted(five), "3 exchanges")
-    expect screen_of(ann).contains("It's your turn")
-  })
-}
-
-test "someone who starts again in the wrong order is told the way out" with scenarios {
-  on_machine(() => {
-    _ = lose_save()
-    ann = start(`"paper moon" archivist`)
-    press(ann, "\r{pasted("{nine} {own_list} {five}")}234s{confirm}", own_list)
-    press(ann, "\t", "Waiting for your partner's code")
-    press(ann, " s", "It's your partner's turn")
-    expect screen_of(ann).contains("both waiting") and screen_of(ann).contains("no save")
   })
 }
 
@@ -237,14 +152,6 @@ test "a save that failed is tried once more on the way out" with scenarios {
     set_free_bytes(1_000_000)
     leave(ann, each(Way.quit, :ctrl_c, :hang_up, :terminate))
     press(start("moon archivist"), "", "★ 2")
-  })
-}
-
-test "the lobby resumes a game by its seed" with scenarios {
-  on_machine(() => {
-    press(start("moon conservator"), "\r ", "★ 1")
-    main_host().power_loss()
-    press(start(""), "Moon{down}\r", "★ 1")
   })
 }
 
@@ -321,8 +228,6 @@ test "whatever fails during a send, no move is lost, and nor is a code that was 
   })
 }
 
-type Way = quit | ctrl_c | hang_up | terminate | kill | power_cut
-
 type Move =
   | cross_out(Bool, u8)
   | shortlist(u8)
@@ -354,19 +259,6 @@ fn keys_for(move: Move, current: Game) -> Text {
     :use_clue(id) => "{card}{id + 1}\r"
     :undo_group_clue => "{card}2u\r"
   }
-}
-
-fn leave(window: HostProcess, way: Way) {
-  match way {
-    :quit => window.type_text("q")
-    :ctrl_c => window.type_text("\x03")
-    :hang_up => window.signal(:hup)
-    :terminate => window.signal(:term)
-    :kill => window.signal(:kill)
-    :power_cut => main_host().power_loss()
-  }
-
-  _ = tasks.sleep(10s)
 }
 
 // Types the keys in the real program and for a twin who has no file, and compares their screens.

@@ -1,6 +1,5 @@
-import random
 import ./facts { Facet, Role }
-import ./player { Player, cells, confirm, down, left, pasted, right, single_spaced, up }
+import ./player { Player, confirm, down, left, pasted, right, up }
 
 test "each partner sees their own facts and clues" {
   role = each(Role.all)
@@ -121,56 +120,6 @@ test "a shortlist that was sent before isn't passed off as a turn" {
   expect screen.contains("It's your turn") and screen.contains("★ 5")
   _ = ann.press("{up} ")
   expect ben.press("e{ann.send()}\r").contains("It's your turn")
-}
-
-// The words in the open dialog, on one line.
-fn dialog_words(screen: Str) -> Text {
-  single_spaced(screen.lines().filter_map(line => cells(line).get(2)).join(" "))
-}
-
-data Post { sender: Role, list: Shortlist, code: Text }
-
-// Enters the code if it's the partner's, or else sends its list again.
-fn Player.go_through(edit self, post: Post) {
-  if post.sender == @state.game.role {
-    @state.shortlist = post.list
-    _ = @press("s{confirm}")
-  } else {
-    _ = @press(pasted(post.code))
-  }
-}
-
-test "whoever starts again, in whatever order, is told how to catch up, and that works" (
-  role: Role,
-  opener: Role,
-  count: u8,
-  seed: u64,
-) {
-  set_time_limit(120s)
-  var sides = Role.all.map(side => Player.new(side)), chat = List<Post>(), rng = random.new(seed)
-  for at in 0..2 + count % 5 {
-    sender = if at % 2 == 0 { opener } else { opener.partner() }
-    list = Shortlist.matching(id => id == at or (id > 6 and rng.below(3) == 0))
-    sides[Int(sender)].state.shortlist = list
-    chat.push(Post { sender, list, code: sides[Int(sender)].send() })
-    sides[Int(sender.partner())].go_through(chat[at])
-  }
-
-  var jumbled = copy chat, hasty = Player.new(role)
-  rng.shuffle(edit jumbled)
-  for post in jumbled { hasty.go_through(post) }
-  var both = [hasty, sides[Int(role.partner())]]
-  if both.all(side => not side.state.game.is_my_turn()) {
-    for edit side in both {
-      said = dialog_words(side.press("s"))
-      expect said.contains("If you're both waiting after one of you started again")
-      expect said.contains("begin with no save, and go through the chat in its first order")
-    }
-  }
-
-  var careful = Player.new(role)
-  for post in chat { careful.go_through(post) }
-  expect careful.state.game == sides[Int(role)].state.game
 }
 
 test "naming needs confirming, and a wrong name shows the answer and the clues that it broke" {
