@@ -120,6 +120,15 @@ test "a bad code beside good ones is named, and costs nothing" {
   expect screen.contains("Code 1, received: 9 objects") and screen.contains("1 exchange,")
 }
 
+test "the notice names the first bad code of any kind, and counts the rest" {
+  var arc = Player.new(:archivist)
+  notice = arc.press(pasted("2426A-223J2-AHBL, 2323A-2A322-WTVQ9, A7N8E-N2M2A-DUW6X and {nine}"))
+  expect notice.contains("2426A-223J2-AHBL was refused, and 2 more.")
+  expect notice.contains("A character is mistyped.")
+  screen = arc.press("\r")
+  expect screen.contains("Code 1, received: 9 objects") and screen.contains("1 exchange,")
+}
+
 test "a message with just a bad code of your partner's says what's wrong with it" {
   var arc = Player.new(:archivist)
   before = copy arc.state.game
@@ -344,6 +353,14 @@ test "the dialog keeps its cursor through a refusal, and can undo a paste" {
   expect arc.press("e2426A-223J2-AHBXH\x1b[D\r").contains("A character is mistyped.")
   _ = arc.press("\x12\x7fL{pasted("oops")}\x1f\r")
   expect numbers(arc.state.shown()) == five_numbers
+}
+
+test "Esc throws away what was typed" {
+  var arc = Player.new(:archivist)
+  expect arc.press("e6N4T2-22").contains("6N4T2-22")
+  expect arc.press("\x1be").contains("XXXXX-XXXXX-XXXXX")
+  screen = arc.press("\r")
+  expect screen.contains("No code was found") and screen.contains("0 exchanges")
 }
 
 type Pick = Int where 0 <= it < 4

@@ -5,7 +5,7 @@ import server/scenarios
 import ./facts { Role }
 import ./machine { leave, on_machine, press, screen_of, start }
 import ./player { Player, confirm, down, left, pasted, right }
-import ./samples { five, nine, own_list }
+import ./samples { five, nine, numbers, own_list, their_card }
 
 // The keys that lead to each place where text can land. All have something to name and to send.
 table Place      | keys: Str {
@@ -86,6 +86,13 @@ test "→ and then Enter names, as the dialog says" {
   expect arc.press("\r").contains("You found it")
 }
 
+test "a second → doesn't take the first one back" {
+  var arc = Player.new(:archivist)
+  screen = arc.press("2s{right}{right}\r")
+  expect screen.contains("2326E-62222-H7Q7W") and screen.contains("This list serves A2.")
+  expect numbers(arc.state.shown()) == [6, 18, 23, 24, 28]
+}
+
 test "text that comes after a → takes it back" {
   var ann = player_at(each(Place.sending, :naming))
   screen = ann.press("{right}{each("Hi", "\t", "\n", "月")}\r")
@@ -110,4 +117,12 @@ test "a message that arrives as keys names no object and sends no list" with sce
       expect not screen.contains("Tell your partner to name") and not screen.contains("1→")
     }
   })
+}
+
+test "u isn't offered for a clue that isn't applied, and just closes the choice of list" {
+  var arc = Player.new(:archivist)
+  offer = arc.press(pasted("{their_card} {nine}") + "2")
+  expect offer.contains("Choose the list") and not offer.contains("undo")
+  expect not arc.press("u").contains("Choose the list")
+  expect arc.state.game.applied.all(how => how is none)
 }

@@ -1,7 +1,11 @@
 // Two players solve whole puzzles as people would: they read the clues' words and the tallies off
 // their screens, and press keys. They never look at the program's own idea of a clue.
+import tasks
+import server/scenarios
 import ./facts { Role }
-import ./player { Player, cells, confirm, down, left, right }
+import ./machine { leave, on_machine, press, screen_of, start }
+import ./player { Player, cells, confirm, down, left, pasted, right }
+import ./samples { nine, numbers, their_card }
 import ./shortlist { Shortlist }
 
 // A value in a filter panel, whose column is 0 or 1.
@@ -205,4 +209,36 @@ test "the ending still shows a code that may not have been passed on" {
   _ = ann.press(" ")
   sent = ann.send()
   expect ann.press("n{confirm}").contains("Your last code was {sent}")
+}
+
+// The answer is never in a group that a clue names, and here that settles it.
+test "some puzzles can be won under par with no guess" {
+  var con = Player.new(:conservator, "game 293")
+  _ = con.press(pasted("AMV7X-9K2GH-9JGNU C6265-3SL3A-7CXRN") + "12\r3\r4\r\t")
+  expect con.press("b234").contains("Catalog: 5 of 50")
+  catalog = numbers(con.state.shown())
+  expect catalog == [6, 7, 13, 19, 50]
+  expect catalog.filter(number => not con.state.shortlist.has(number - 1)) == [50]
+
+  question = con.press("{down.repeat(4)}n")
+  expect question.contains("Is it No. 50,")
+  expect not question.contains("it out.") and not question.contains("applied.")
+  expect con.press(confirm).contains("You found it: 1 exchange, par 4.")
+}
+
+test "the ending ignores a paste and the game's keys, and is the same when it's reopened"
+    with scenarios {
+  on_machine(() => {
+    ann = start(`"paper moon" archivist`)
+    press(ann, "\r{down.repeat(24)}n{confirm}", "You found it: 0 exchanges")
+    before = screen_of(ann)
+    for keys in [pasted("{their_card} {nine}"), "?", "e"] {
+      ann.type_text(keys)
+      _ = tasks.sleep(1s)
+      expect screen_of(ann) == before
+    }
+
+    leave(ann, :quit)
+    press(start(`"paper moon" archivist`), "", before)
+  })
 }

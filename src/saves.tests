@@ -181,6 +181,20 @@ test "XDG_STATE_HOME chooses the folder, unless it's empty" with scenarios {
   })
 }
 
+test "LOCALAPPDATA comes before HOME" with scenarios {
+  on_machine_with(["HOME=/home/ann", "LOCALAPPDATA=/local", "XDG_STATE_HOME="], () => {
+    ann = start(`"paper moon" archivist`)
+    press(ann, "\r ", "★ 1")
+    leave(ann, :quit)
+    expect read_file("/local/half-a-catalog/b14e378a03602969-archivist.json") is not none
+
+    var paths = List<Text>()
+    main_host().edit_disk(disk => { paths = disk.files.keys() })
+    expect paths.any(path => path.starts_with("/local/"))
+    expect not paths.any(path => path.starts_with("/home/ann/"))
+  })
+}
+
 test "a game won't open with nowhere to save it" with scenarios {
   on_machine_with(each(["HOME="], ["HOME=/a-file"]), () => {
     write_file("/a-file", "")
