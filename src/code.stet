@@ -59,15 +59,15 @@ fn digit_at(number: u64, place: Int) -> Digit {
   (number >> (5 * place)) & 31
 }
 
-fn fingerprint(game: Seed, sender: Role, list: Shortlist) -> u64 {
-  sha256.sha256("{sender.name} {list.bits} {game.words}").load_le64(0)
+fn fingerprint(seed: Seed, sender: Role, list: Shortlist) -> u64 {
+  sha256.sha256("{sender.name} {list.bits} {seed.words}").load_le64(0)
 }
 
 // The lowest bit is the sender, so the two sides never have a code in common.
-fn seal(game: Seed, sender: Role, list: Shortlist) -> u64 {
+fn seal(seed: Seed, sender: Role, list: Shortlist) -> u64 {
   claim result % 2 == Int(sender)
 
-  (fingerprint(game, sender, list) <<% 1) | u64(Int(sender))
+  (fingerprint(seed, sender, list) <<% 1) | u64(Int(sender))
 }
 
 fn pack(list: Shortlist, sealed: u64) -> Digits {
@@ -84,13 +84,13 @@ fn pack(list: Shortlist, sealed: u64) -> Digits {
 
 // A hash stands in for the shortlist. Its seal is off by one bit, so that no shortlist has this
 // code.
-pub fn card_digits(game: Seed, sender: Role) -> Digits {
-  claim result != pack(unpack(result), seal(game, sender, unpack(result)))
+pub fn card_digits(seed: Seed, sender: Role) -> Digits {
+  claim result != pack(unpack(result), seal(seed, sender, unpack(result)))
   claim result.sum() % 32 == 0
   claim result[10] % 2 == Int(sender)
 
-  filler = Shortlist { bits: sha256.sha256("{sender.name} card {game.words}").load_le64(0) >> 14 }
-  sealed = seal(game, sender, filler)
+  filler = Shortlist { bits: sha256.sha256("{sender.name} card {seed.words}").load_le64(0) >> 14 }
+  sealed = seal(seed, sender, filler)
   prove (sealed ^ 2) % 2 == sealed % 2 by bits
   pack(filler, sealed ^ 2)
 }
@@ -146,35 +146,35 @@ fn read_digits(typed: Str) -> List<Digit> {
   digits
 }
 
-pub fn encode(game: Seed, sender: Role, list: Shortlist) -> Text {
+pub fn encode(seed: Seed, sender: Role, list: Shortlist) -> Text {
   claim is_well_formed(result.bytes) and has_firm_ends(result.bytes)
-  claim is_real(game, digits_in(result.bytes)) and has_blocks(result.bytes)
+  claim is_real(seed, digits_in(result.bytes)) and has_blocks(result.bytes)
 
-  write_digits(pack(list, seal(game, sender, list)))
+  write_digits(pack(list, seal(seed, sender, list)))
 }
 
-pub fn encode_card(game: Seed, sender: Role) -> Text {
+pub fn encode_card(seed: Seed, sender: Role) -> Text {
   claim is_well_formed(result.bytes) and has_firm_ends(result.bytes)
-  claim digits_in(result.bytes) == card_digits(game, sender)
-  claim is_real(game, digits_in(result.bytes)) and has_blocks(result.bytes)
+  claim digits_in(result.bytes) == card_digits(seed, sender)
+  claim is_real(seed, digits_in(result.bytes)) and has_blocks(result.bytes)
 
-  write_digits(card_digits(game, sender))
+  write_digits(card_digits(seed, sender))
 }
 
 // As with any code, case, dashes and spaces make no difference.
-pub fn is_card(game: Seed, sender: Role, typed: Str) -> Bool {
+pub fn is_card(seed: Seed, sender: Role, typed: Str) -> Bool {
   claim result
-    == (is_well_formed(typed.bytes) and digits_in(typed.bytes) == card_digits(game, sender))
+    == (is_well_formed(typed.bytes) and digits_in(typed.bytes) == card_digits(seed, sender))
 
   // No text is both a card and a shortlist's code.
-  claim if result { decode(game, sender, typed) fails }
+  claim if result { decode(seed, sender, typed) fails }
 
   digits = read_digits(typed) catch _ { return false }
-  digits == card_digits(game, sender)
+  digits == card_digits(seed, sender)
 }
 
 // Reads a shortlist's code that `sender` made. Case, dashes and spaces make no difference.
-pub fn decode(game: Seed, sender: Role, typed: Str) -> Shortlist {
+pub fn decode(seed: Seed, sender: Role, typed: Str) -> Shortlist {
   claim if not is_well_formed(typed.bytes) { fails }
   claim if succeeds { digits_in(typed.bytes)[10] % 2 == Int(sender) }
   claim if typed.bytes.any(byte => byte >= 128) { fails }
@@ -182,50 +182,50 @@ pub fn decode(game: Seed, sender: Role, typed: Str) -> Shortlist {
 
   digits = read_digits(typed)
   list = unpack(digits)
-  if digits == pack(list, seal(game, sender, list)) { return list }
-  if digits == pack(list, seal(game, sender.partner(), list)) { fail BadCode.own_side }
-  if digits == card_digits(game, sender.partner()) { fail BadCode.own_side }
+  if digits == pack(list, seal(seed, sender, list)) { return list }
+  if digits == pack(list, seal(seed, sender.partner(), list)) { fail BadCode.own_side }
+  if digits == card_digits(seed, sender.partner()) { fail BadCode.own_side }
   fail BadCode.wrong_seal
 }
 
 // Why this is neither `sender`'s card nor one of their shortlists, or none if it's either.
-pub fn problem_with(game: Seed, sender: Role, typed: Str) -> BadCode? {
-  claim (result is none) == (is_card(game, sender, typed) or decode(game, sender, typed) succeeds)
+pub fn problem_with(seed: Seed, sender: Role, typed: Str) -> BadCode? {
+  claim (result is none) == (is_card(seed, sender, typed) or decode(seed, sender, typed) succeeds)
   claim if result is none { is_well_formed(typed.bytes) }
 
-  if is_card(game, sender, typed) { return none }
-  _ = decode(game, sender, typed) catch bad { return bad }
+  if is_card(seed, sender, typed) { return none }
+  _ = decode(seed, sender, typed) catch bad { return bad }
   none
 }
 
 // Whether this is one code, good or bad, with nothing around it. Anything else is a message.
-pub fn stands_alone(game: Seed, typed: Str) -> Bool {
+pub fn stands_alone(seed: Seed, typed: Str) -> Bool {
   claim if is_well_formed(typed.bytes) { result }
   claim if result {
     every byte in typed.bytes { is_alphanumeric(byte) or byte is '-' | ' ' }
   }
 
   claim if result {
-    digits_in(typed.bytes).size == 15 or has_extra_digit(game, digits_in(typed.bytes))
+    digits_in(typed.bytes).size == 15 or has_extra_digit(seed, digits_in(typed.bytes))
   }
 
   if not typed.bytes.all(byte => is_allowed(byte)) { return false }
 
   digits = typed.bytes.filter_map(byte => digit_of(byte))
-  digits.size == digit_count or has_extra_digit(game, digits)
+  digits.size == digit_count or has_extra_digit(seed, digits)
 }
 
 // A digit in place of a space can make a code look like a message, as in "6 6N4T2-2262A-6SZAY".
 // It's still a typo. One that's added at either end is just a word.
-fn has_extra_digit(game: Seed, digits: [Digit]) -> Bool {
+fn has_extra_digit(seed: Seed, digits: [Digit]) -> Bool {
   claim result
     == (digits.size == digit_count + 1
-      and any at in 1..digit_count { is_real(game, digits[..at] + digits[at + 1..]) })
+      and any at in 1..digit_count { is_real(seed, digits[..at] + digits[at + 1..]) })
 
   if digits.size != digit_count + 1 { return false }
 
   for at in 1..digit_count {
-    if is_real(game, digits[..at] + digits[at + 1..]) { return true }
+    if is_real(seed, digits[..at] + digits[at + 1..]) { return true }
   }
 
   false
@@ -233,7 +233,7 @@ fn has_extra_digit(game: Seed, digits: [Digit]) -> Bool {
 
 // Whether `head` and then `tail` spell `sender`'s card or one of their shortlists, with at most one
 // digit missing between them. It doesn't say which digit, since the game never corrects a code.
-pub fn is_nearly_from(game: Seed, sender: Role, head: [u8], tail: [u8]) -> Bool {
+pub fn is_nearly_from(seed: Seed, sender: Role, head: [u8], tail: [u8]) -> Bool {
   if not head.all(byte => is_allowed(byte)) or not tail.all(byte => is_allowed(byte)) {
     return false
   }
@@ -243,43 +243,43 @@ pub fn is_nearly_from(game: Seed, sender: Role, head: [u8], tail: [u8]) -> Bool 
   shortfall = (32 - (digits.sum() + rest.sum()) % 32) % 32
   if digits.size + rest.size < digit_count { digits.push(shortfall) }
   digits.extend(rest)
-  digits.size == digit_count and digits.sum() % 32 == 0 and is_made_by(game, sender, digits)
+  digits.size == digit_count and digits.sum() % 32 == 0 and is_made_by(seed, sender, digits)
 }
 
 // Whether these are the digits of a card or a shortlist of this seed, from either side.
-fn is_real(game: Seed, digits: [Digit]) -> Bool {
+fn is_real(seed: Seed, digits: [Digit]) -> Bool {
   require digits.size == digit_count
 
-  is_made_by(game, :conservator, digits) or is_made_by(game, :archivist, digits)
+  is_made_by(seed, :conservator, digits) or is_made_by(seed, :archivist, digits)
 }
 
-fn is_made_by(game: Seed, sender: Role, digits: [Digit]) -> Bool {
+fn is_made_by(seed: Seed, sender: Role, digits: [Digit]) -> Bool {
   require digits.size == digit_count
 
   list = unpack(digits)
-  digits == pack(list, seal(game, sender, list)) or digits == card_digits(game, sender)
+  digits == pack(list, seal(seed, sender, list)) or digits == card_digits(seed, sender)
 }
 
 // A code is always accepted, and restores exactly the shortlist that was sent.
-pub fn restores_shortlist(game: Seed, sender: Role, list: Shortlist) -> Bool {
+pub fn restores_shortlist(seed: Seed, sender: Role, list: Shortlist) -> Bool {
   claim succeeds and result
 
-  decode(game, sender, encode(game, sender, list)) == list
+  decode(seed, sender, encode(seed, sender, list)) == list
 }
 
 // A code is never taken for one from the other side, whatever the seal's odds.
-pub fn refuses_own_code(game: Seed, sender: Role, list: Shortlist) -> Bool {
+pub fn refuses_own_code(seed: Seed, sender: Role, list: Shortlist) -> Bool {
   claim result
 
-  _ = decode(game, sender.partner(), encode(game, sender, list)) catch _ { return true }
+  _ = decode(seed, sender.partner(), encode(seed, sender, list)) catch _ { return true }
   false
 }
 
 // A shortlist's code is never taken for either side's card.
-pub fn is_never_a_card(game: Seed, sender: Role, list: Shortlist, holder: Role) -> Bool {
+pub fn is_never_a_card(seed: Seed, sender: Role, list: Shortlist, holder: Role) -> Bool {
   claim result
 
-  not is_card(game, holder, encode(game, sender, list))
+  not is_card(seed, holder, encode(seed, sender, list))
 }
 
 spec fn bare(typed: [u8]) -> [u8] {
@@ -353,7 +353,7 @@ pub spec fn has_firm_ends(typed: [u8]) -> Bool {
 
 // A code with one mistyped character is always refused.
 pub fn refuses_typo(
-  game: Seed,
+  seed: Seed,
   sender: Role,
   list: Shortlist,
   typed: Str,
@@ -361,8 +361,8 @@ pub fn refuses_typo(
 ) -> ProofOnly<Bool> {
   claim result
 
-  sent = encode(game, sender, list)
+  sent = encode(seed, sender, list)
   proof typo_is_ill_formed(sent.bytes, typed.bytes, at)
-  _ = decode(game, sender, typed) catch _ { return proof_only(true) }
+  _ = decode(seed, sender, typed) catch _ { return proof_only(true) }
   proof_only(not has_one_typo(sent.bytes, typed.bytes, at))
 }

@@ -7,8 +7,8 @@ fn sample_code() -> Text { encode(seed_of("paper moon"), :conservator, sample_li
 
 fn read(typed: Str) -> Shortlist { decode(seed_of("paper moon"), :conservator, typed) }
 
-test "a code restores its shortlist" (game: Seed, sender: Role, list: Shortlist) {
-  expect decode(game, sender, encode(game, sender, list)) == list
+test "a code restores its shortlist" (seed: Seed, sender: Role, list: Shortlist) {
+  expect decode(seed, sender, encode(seed, sender, list)) == list
 }
 
 test "a code's first ten characters are its objects, five to a character" {
@@ -36,17 +36,17 @@ test "a clue card never changes" {
 }
 
 test "a card and a shortlist's code aren't taken for each other" (
-  game: Seed,
+  seed: Seed,
   sender: Role,
   list: Shortlist,
 ) {
-  card = encode_card(game, sender)
-  expect is_card(game, sender, card) and not is_card(game, sender.partner(), card)
-  expect decode(game, sender, card) fails :wrong_seal
-  expect decode(game, sender.partner(), card) fails :own_side
+  card = encode_card(seed, sender)
+  expect is_card(seed, sender, card) and not is_card(seed, sender.partner(), card)
+  expect decode(seed, sender, card) fails :wrong_seal
+  expect decode(seed, sender.partner(), card) fails :own_side
 
   lookalike = unpack(read_digits(card))
-  expect not is_card(game, sender, encode(game, sender, each(list, lookalike)))
+  expect not is_card(seed, sender, encode(seed, sender, each(list, lookalike)))
 }
 
 test "each digit keeps its character" {

@@ -58,38 +58,38 @@ pub fn codes_in(text: Str) -> List<Str> {
 }
 
 // Just the codes that are `sender`'s card or one of their shortlists.
-pub fn codes_from(game: Seed, sender: Role, text: Str) -> List<Str> {
-  claim every found in result { code.problem_with(game, sender, found) is none }
+pub fn codes_from(seed: Seed, sender: Role, text: Str) -> List<Str> {
+  claim every found in result { code.problem_with(seed, sender, found) is none }
   claim every found in result {
     code.is_well_formed(found.bytes) and code.has_firm_ends(found.bytes)
   }
 
   claim every found in codes_in(text) {
-    if code.problem_with(game, sender, found) is none { result.has(found) }
+    if code.problem_with(seed, sender, found) is none { result.has(found) }
   }
 
   claim result.is_empty() or code.holds_code(text.bytes)
 
-  codes_in(text).filter(found => code.problem_with(game, sender, found) is none)
+  codes_in(text).filter(found => code.problem_with(seed, sender, found) is none)
 }
 
 pub data Reject { written: Str, problem: BadCode, end: Size }
 
 // The codes that are mistyped or for another seed, in order.
-pub fn rejects_in(game: Seed, sender: Role, text: Str) -> List<Reject> {
+pub fn rejects_in(seed: Seed, sender: Role, text: Str) -> List<Reject> {
   var rejects = List<Reject>(), known_until = 0
   for start in 0..text.size {
     if start < known_until or not starts_word(text.bytes, start) { continue }
 
-    is_real = is_real_at(game, text, start)
+    is_real = is_real_at(seed, text, start)
     known_end = if is_real {
       some(start + code_size)
     } else {
-      end_of_slip(game, sender, text, start)
+      end_of_slip(seed, sender, text, start)
     }
 
     end = known_end else {
-      if lookalike_at(game, sender, text, start) is some(reject) { rejects.push(reject) }
+      if lookalike_at(seed, sender, text, start) is some(reject) { rejects.push(reject) }
       continue
     }
 
@@ -127,7 +127,7 @@ fn fits_blocks(part: [u8], place: Int) -> Bool {
 
 // Where it ends, if one of `sender`'s codes is at `start` with one character changed, lost or
 // added. Its shape can't tell such a code from words, but its seal can.
-fn end_of_slip(game: Seed, sender: Role, text: Str, start: Size) -> Size? {
+fn end_of_slip(seed: Seed, sender: Role, text: Str, start: Size) -> Size? {
   var ends = List<Size>()
   for place in 0..=min(code_size, text.size - start) {
     head = text.bytes[start..start + place]
@@ -141,7 +141,7 @@ fn end_of_slip(game: Seed, sender: Role, text: Str, start: Size) -> Size? {
         tail = text.bytes.slice(tail_start, end) else continue
         if ends_word(text.bytes, end)
             and fits_blocks(tail, next_place)
-            and code.is_nearly_from(game, sender, head, tail) {
+            and code.is_nearly_from(seed, sender, head, tail) {
           ends.push(end)
         }
       }
@@ -151,7 +151,7 @@ fn end_of_slip(game: Seed, sender: Role, text: Str, start: Size) -> Size? {
   // A word that's joined on to a good code could pass the seal by chance.
   end = try ends.max()
   for at in start..end {
-    if is_real_at(game, text, at) { return none }
+    if is_real_at(seed, text, at) { return none }
   }
 
   end
@@ -168,19 +168,19 @@ fn slip_sizes(rest: Str) -> List<Size> {
 }
 
 // Another seed's code, or one with worse damage, can be told only by its shape.
-fn lookalike_at(game: Seed, sender: Role, text: Str, start: Size) -> Reject? {
+fn lookalike_at(seed: Seed, sender: Role, text: Str, start: Size) -> Reject? {
   if not is_code_at(text.bytes, start) { return none }
 
   end = start + code_size
   written = text[start..end]
   if reads_as_words(written) { return none }
-  Reject { written, problem: try code.problem_with(game, sender, written), end }
+  Reject { written, problem: try code.problem_with(seed, sender, written), end }
 }
 
-fn is_real_at(game: Seed, text: Str, start: Int) -> Bool {
+fn is_real_at(seed: Seed, text: Str, start: Int) -> Bool {
   is_code_at(text.bytes, start)
     and Role.all.any(
-      sender => code.problem_with(game, sender, text[start..start + code_size]) is none
+      sender => code.problem_with(seed, sender, text[start..start + code_size]) is none
     )
 }
 
@@ -190,11 +190,11 @@ fn reads_as_words(written: Str) -> Bool {
 }
 
 // Why a message is refused, if it has none of `sender`'s codes.
-pub fn refusal(game: Seed, sender: Role, text: Str) -> BadCode {
-  if rejects_in(game, sender, text).first() is some(reject) {
+pub fn refusal(seed: Seed, sender: Role, text: Str) -> BadCode {
+  if rejects_in(seed, sender, text).first() is some(reject) {
     // Someone who has typed just a code is still told that it can't have 0, 1, I or O.
     is_alone = text.size == code_size and is_code_at(text.bytes, 0)
-    return if is_alone and code.problem_with(game, sender, text) is some(own) {
+    return if is_alone and code.problem_with(seed, sender, text) is some(own) {
       own
     } else {
       reject.problem
@@ -202,7 +202,7 @@ pub fn refusal(game: Seed, sender: Role, text: Str) -> BadCode {
   }
 
   has_own_code =
-    codes_in(text).any(found => code.problem_with(game, sender, found) is some(:own_side))
+    codes_in(text).any(found => code.problem_with(seed, sender, found) is some(:own_side))
   if has_own_code { :own_side } else { :not_found }
 }
 
