@@ -10,11 +10,9 @@ part code_proofs
 
 import sha256
 import ./facts { Role }
+import ./layout { block_size, digit_count }
 import ./seed { Seed }
 import ./shortlist { Shortlist }
-
-pub const digit_count = 15
-const digits_per_block = 5
 
 pub type Digit = u64 where it < 32
 pub type Digits = [Digit; digit_count]
@@ -112,7 +110,7 @@ fn write_digits(digits: [Digit]) -> Text {
 
   var written = ""
   for at, digit in digits {
-    invariant written.size == at + max(at - 1, 0) / digits_per_block
+    invariant written.size == at + max(at - 1, 0) / block_size
     invariant every place in 0..written.size {
       if place % 6 == 5 {
         written.bytes[place] == '-'
@@ -121,7 +119,7 @@ fn write_digits(digits: [Digit]) -> Text {
       }
     }
 
-    if at > 0 and at % digits_per_block == 0 { written.push('-') }
+    if at > 0 and at % block_size == 0 { written.push('-') }
     written.push(symbol(digit))
   }
 

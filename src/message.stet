@@ -2,17 +2,11 @@
 import unicode
 import ./code { BadCode }
 import ./facts { Role }
+import ./layout { block_size, code_size, ends_word, is_word_byte, starts_word }
 import ./seed { Seed }
-
-// Three blocks of five, and the two dashes that join them.
-const code_size = 17
-const block_step = 6
 
 // A run of these is one line break, since a terminal may paste a CR LF as two CRs.
 const line_breaks = ascii_set("\r\n")
-
-// Other scripts' letters don't count, since many languages put no space around a word.
-fn is_block_byte(byte: u8) -> Bool { byte.is_letter() or byte.is_digit() }
 
 // A block of six isn't cut down to five, so a doubled character is still refused.
 fn is_code_at(text: [u8], start: Int) -> Bool {
@@ -20,10 +14,10 @@ fn is_code_at(text: [u8], start: Int) -> Bool {
 
   end = start + code_size
   if start < 0 or end > text.size { return false }
-  if start > 0 and is_block_byte(text[start - 1]) { return false }
-  if end < text.size and is_block_byte(text[end]) { return false }
+  if start > 0 and is_word_byte(text[start - 1]) { return false }
+  if end < text.size and is_word_byte(text[end]) { return false }
 
-  fits_blocks(text[start..end], 0)
+  layout.fits(text[start..end], 0)
 }
 
 fn starts_in(text: [u8]) -> List<Size> {
@@ -105,34 +99,12 @@ pub fn rejects_in(seed: Seed, sender: Role, text: Str) -> List<Reject> {
   rejects
 }
 
-fn is_block_at(text: [u8], at: Int) -> Bool { text.get(at) is some(byte) and is_block_byte(byte) }
-
-fn starts_word(text: [u8], at: Int) -> Bool {
-  is_block_at(text, at) and not is_block_at(text, at - 1)
-}
-
-fn ends_word(text: [u8], at: Int) -> Bool {
-  is_block_at(text, at - 1) and not is_block_at(text, at)
-}
-
-// Whether these bytes could be the part of a code that begins at `place`.
-fn fits_blocks(part: [u8], place: Int) -> Bool {
-  for at, byte in part {
-    is_dash_due = (place + at) % block_step == block_step - 1
-    if not (if is_dash_due { byte == '-' } else { is_block_byte(byte) }) { return false }
-  }
-
-  true
-}
-
 // Where it ends, if one of `sender`'s codes is at `start` with one character changed, lost or
 // added. Its shape can't tell such a code from words, but its seal can.
 fn end_of_slip(seed: Seed, sender: Role, text: Str, start: Size) -> Size? {
   var ends = List<Size>()
-  for place in 0..=min(code_size, text.size - start) {
+  for place in 0..=layout.fitting_size(text.bytes[start..]) {
     head = text.bytes[start..start + place]
-    if not fits_blocks(head, 0) { break }
-
     for size in slip_sizes(text[start + place..]) {
       // The code goes on from the same place if a character was added, or else from the next.
       for next_place in place..=min(place + 1, code_size) {
@@ -140,7 +112,7 @@ fn end_of_slip(seed: Seed, sender: Role, text: Str, start: Size) -> Size? {
         end = tail_start + code_size - next_place
         tail = text.bytes.slice(tail_start, end) else continue
         if ends_word(text.bytes, end)
-            and fits_blocks(tail, next_place)
+            and layout.fits(tail, next_place)
             and code.is_nearly_from(seed, sender, head, tail) {
           ends.push(end)
         }
@@ -235,10 +207,10 @@ fn is_piece(before: Str, pasted: Str, after: Str) -> Bool {
   near = before.last_bytes(code_size)
   joined = "{near}{pasted}{after.first_bytes(code_size)}"
   for start in 0..=near.size {
-    for end in max(near.size + pasted.trim_end().size, start + block_step)..=start + code_size {
+    for end in max(near.size + pasted.trim_end().size, start + block_size + 1)..=start + code_size {
       blocks = joined.bytes.slice(start, end) else break
-      is_cut_short = is_block_at(joined.bytes, end - 1) and is_block_at(joined.bytes, end)
-      if starts_word(joined.bytes, start) and fits_blocks(blocks, 0) and not is_cut_short {
+      is_cut_short = layout.splits_word(joined.bytes, end)
+      if starts_word(joined.bytes, start) and layout.fits(blocks, 0) and not is_cut_short {
         return true
       }
     }
@@ -249,5 +221,5 @@ fn is_piece(before: Str, pasted: Str, after: Str) -> Bool {
 
 // It has too few letters and digits to hold a code.
 pub fn is_fragment(text: Str) -> Bool {
-  text.bytes.count(byte => is_block_byte(byte)) < code.digit_count
+  text.bytes.count(byte => is_word_byte(byte)) < layout.digit_count
 }
