@@ -274,7 +274,7 @@ fn notice_of(rejects: [message.Reject]) -> Dialog? {
   first = try rejects.first()
   more = if rejects.size == 1 { "" } else { ", and {rejects.size - 1} more" }
   :notice(
-    "{message.on_one_line(first.written)} was refused{more}.\n{first.problem.message}\n"
+    "{field.on_one_line(first.written)} was refused{more}.\n{first.problem.message}\n"
       + "Your partner's good codes in that message still count."
   )
 }

@@ -4,7 +4,6 @@ import ./clue { clue_ids }
 import ./desk { CodeEntry, Confirmation, Desk, ListChoice }
 import ./field { Field }
 import ./hints
-import ./message
 import ./museum { ObjectId }
 import ./styles
 
@@ -72,7 +71,7 @@ fn enter_code(edit state: Desk, entry: CodeEntry) {
   var is_replaced = false
   ui.intercept_keys(event => {
     :paste(typed) = event else return false
-    if entry.problem.is_empty() or message.is_fragment(typed) { return false }
+    if entry.problem.is_empty() or field.is_fragment(typed) { return false }
 
     (input, is_replaced) = (Field.holding(typed), true)
     true

@@ -6,6 +6,9 @@ const block_count = 3
 pub const digit_count = block_count * block_size
 pub const code_size = digit_count + block_count - 1
 
+// A run of these is one line break, since a terminal may paste a CR LF as two CRs.
+pub const line_breaks = ascii_set("\r\n")
+
 // Other scripts' letters don't count, since many languages put no space around a word.
 pub fn is_word_byte(byte: u8) -> Bool { byte.is_letter() or byte.is_digit() }
 

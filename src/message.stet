@@ -2,11 +2,8 @@
 import unicode
 import ./code { BadCode }
 import ./facts { Role }
-import ./layout { block_size, code_size, ends_word, is_word_byte, starts_word }
+import ./layout { code_size, ends_word, is_word_byte, starts_word }
 import ./seed { Seed }
-
-// A run of these is one line break, since a terminal may paste a CR LF as two CRs.
-const line_breaks = ascii_set("\r\n")
 
 // A block of six isn't cut down to five, so a doubled character is still refused.
 fn is_code_at(text: [u8], start: Int) -> Bool {
@@ -135,7 +132,7 @@ fn slip_sizes(rest: Str) -> List<Size> {
   var sizes: List<Size> = [0]
   if rest.bytes.decode_char(0) is some((_, size)) { sizes.push(size) }
   sizes.push_unique(unicode.first_graphemes(rest, 1).size)
-  sizes.push_unique(rest.bytes.skip(0, line_breaks))
+  sizes.push_unique(rest.bytes.skip(0, layout.line_breaks))
   sizes
 }
 
@@ -176,50 +173,4 @@ pub fn refusal(seed: Seed, sender: Role, text: Str) -> BadCode {
   has_own_code =
     codes_in(text).any(found => code.problem_with(seed, sender, found) is some(:own_side))
   if has_own_code { :own_side } else { :not_found }
-}
-
-// Each line break or tab becomes one space.
-pub fn on_one_line(text: Str) -> Text {
-  var line = "", start = 0
-  while text.bytes[start..].find_in(line_breaks) is some(length) {
-    line.add("{text[start..start + length]} ")
-    start = text.bytes.skip(start + length, line_breaks)
-  }
-
-  (line + text[start..]).replace("\t", " ")
-}
-
-// What to put between `before` and `after` for a paste. It gets a space on each side where it would
-// touch other text, unless it's a piece of a code that's being put together.
-pub fn set_apart(before: Str, pasted: Str, after: Str) -> Text {
-  if pasted.is_empty() or is_piece(before, pasted, after) { return pasted }
-  "{gap_between(before, pasted)}{pasted}{gap_between(pasted, after)}"
-}
-
-// A second space would turn a line break in a code into more than one slip.
-fn gap_between(left: Str, right: Str) -> Str {
-  is_apart = left.is_empty() or right.is_empty() or left.ends_with(" ") or right.starts_with(" ")
-  if is_apart { "" } else { " " }
-}
-
-// Joined on, it's all within a code's blocks, which reach at least as far as the first dash.
-fn is_piece(before: Str, pasted: Str, after: Str) -> Bool {
-  near = before.last_bytes(code_size)
-  joined = "{near}{pasted}{after.first_bytes(code_size)}"
-  for start in 0..=near.size {
-    for end in max(near.size + pasted.trim_end().size, start + block_size + 1)..=start + code_size {
-      blocks = joined.bytes.slice(start, end) else break
-      is_cut_short = layout.splits_word(joined.bytes, end)
-      if starts_word(joined.bytes, start) and layout.fits(blocks, 0) and not is_cut_short {
-        return true
-      }
-    }
-  }
-
-  false
-}
-
-// It has too few letters and digits to hold a code.
-pub fn is_fragment(text: Str) -> Bool {
-  text.bytes.count(byte => is_word_byte(byte)) < layout.digit_count
 }

@@ -32,6 +32,13 @@ pub const tall = 64
 
 pub fn pasted(text: Str) -> Text { "\x1b[200~{text}\x1b[201~" }
 
+// The keys for entering a message, either straight or through the dialog. Terminals differ in how
+// they end a pasted line.
+pub fn each_way_to_paste(text: Str) -> Text {
+  paste = pasted(text.replace("\n", each("\n", "\r", "\r\n")))
+  each(paste, "e{paste}\r")
+}
+
 // Returns the text on the screen after these keys.
 pub fn Player.press(edit self, keys: Str) -> Text { @frame_after(keys).text() }
 
