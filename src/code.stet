@@ -146,7 +146,7 @@ fn read_digits(typed: Str) -> List<Digit> {
 
 pub fn encode(seed: Seed, sender: Role, list: Shortlist) -> Text {
   claim is_well_formed(result.bytes) and has_firm_ends(result.bytes)
-  claim is_real(seed, digits_in(result.bytes)) and has_blocks(result.bytes)
+  claim are_digits_from_either_side(seed, digits_in(result.bytes)) and has_blocks(result.bytes)
 
   write_digits(pack(list, seal(seed, sender, list)))
 }
@@ -154,7 +154,7 @@ pub fn encode(seed: Seed, sender: Role, list: Shortlist) -> Text {
 pub fn encode_card(seed: Seed, sender: Role) -> Text {
   claim is_well_formed(result.bytes) and has_firm_ends(result.bytes)
   claim digits_in(result.bytes) == card_digits(seed, sender)
-  claim is_real(seed, digits_in(result.bytes)) and has_blocks(result.bytes)
+  claim are_digits_from_either_side(seed, digits_in(result.bytes)) and has_blocks(result.bytes)
 
   write_digits(card_digits(seed, sender))
 }
@@ -186,7 +186,15 @@ pub fn decode(seed: Seed, sender: Role, typed: Str) -> Shortlist {
   fail BadCode.wrong_seal
 }
 
-// Why this is neither `sender`'s card nor one of their shortlists, or none if it's either.
+// Whether this is `sender`'s card or one of their shortlists, for this seed.
+pub fn is_from(seed: Seed, sender: Role, typed: Str) -> Bool {
+  claim result == (is_card(seed, sender, typed) or decode(seed, sender, typed) succeeds)
+  claim if result { is_well_formed(typed.bytes) }
+
+  problem_with(seed, sender, typed) is none
+}
+
+// Why this isn't from `sender`, or none if it is.
 pub fn problem_with(seed: Seed, sender: Role, typed: Str) -> BadCode? {
   claim (result is none) == (is_card(seed, sender, typed) or decode(seed, sender, typed) succeeds)
   claim if result is none { is_well_formed(typed.bytes) }
@@ -194,6 +202,40 @@ pub fn problem_with(seed: Seed, sender: Role, typed: Str) -> BadCode? {
   if is_card(seed, sender, typed) { return none }
   _ = decode(seed, sender, typed) catch bad { return bad }
   none
+}
+
+pub fn is_from_either_side(seed: Seed, typed: Str) -> Bool {
+  digits = read_digits(typed) catch _ { return false }
+  are_digits_from_either_side(seed, digits)
+}
+
+// Whether `head` and then `tail` spell `sender`'s card or one of their shortlists, with at most one
+// digit missing between them. It doesn't say which digit, since the game never corrects a code.
+pub fn is_nearly_from(seed: Seed, sender: Role, head: [u8], tail: [u8]) -> Bool {
+  if not head.all(byte => is_allowed(byte)) or not tail.all(byte => is_allowed(byte)) {
+    return false
+  }
+
+  var digits = head.filter_map(byte => digit_of(byte))
+  rest = tail.filter_map(byte => digit_of(byte))
+  shortfall = (32 - (digits.sum() + rest.sum()) % 32) % 32
+  if digits.size + rest.size < digit_count { digits.push(shortfall) }
+  digits.extend(rest)
+  digits.size == digit_count and digits.sum() % 32 == 0 and are_digits_from(seed, sender, digits)
+}
+
+// These two ask the same as is_from and is_from_either_side, of digits that have been read already.
+fn are_digits_from(seed: Seed, sender: Role, digits: [Digit]) -> Bool {
+  require digits.size == digit_count
+
+  list = unpack(digits)
+  digits == pack(list, seal(seed, sender, list)) or digits == card_digits(seed, sender)
+}
+
+fn are_digits_from_either_side(seed: Seed, digits: [Digit]) -> Bool {
+  require digits.size == digit_count
+
+  are_digits_from(seed, :conservator, digits) or are_digits_from(seed, :archivist, digits)
 }
 
 // Whether this is one code, good or bad, with nothing around it. Anything else is a message.
@@ -217,45 +259,17 @@ pub fn stands_alone(seed: Seed, typed: Str) -> Bool {
 // It's still a typo. One that's added at either end is just a word.
 fn has_extra_digit(seed: Seed, digits: [Digit]) -> Bool {
   claim result
-    == (digits.size == digit_count + 1
-      and any at in 1..digit_count { is_real(seed, digits[..at] + digits[at + 1..]) })
+    == (digits.size == digit_count + 1 and any at in 1..digit_count {
+      are_digits_from_either_side(seed, digits[..at] + digits[at + 1..])
+    })
 
   if digits.size != digit_count + 1 { return false }
 
   for at in 1..digit_count {
-    if is_real(seed, digits[..at] + digits[at + 1..]) { return true }
+    if are_digits_from_either_side(seed, digits[..at] + digits[at + 1..]) { return true }
   }
 
   false
-}
-
-// Whether `head` and then `tail` spell `sender`'s card or one of their shortlists, with at most one
-// digit missing between them. It doesn't say which digit, since the game never corrects a code.
-pub fn is_nearly_from(seed: Seed, sender: Role, head: [u8], tail: [u8]) -> Bool {
-  if not head.all(byte => is_allowed(byte)) or not tail.all(byte => is_allowed(byte)) {
-    return false
-  }
-
-  var digits = head.filter_map(byte => digit_of(byte))
-  rest = tail.filter_map(byte => digit_of(byte))
-  shortfall = (32 - (digits.sum() + rest.sum()) % 32) % 32
-  if digits.size + rest.size < digit_count { digits.push(shortfall) }
-  digits.extend(rest)
-  digits.size == digit_count and digits.sum() % 32 == 0 and is_made_by(seed, sender, digits)
-}
-
-// Whether these are the digits of a card or a shortlist of this seed, from either side.
-fn is_real(seed: Seed, digits: [Digit]) -> Bool {
-  require digits.size == digit_count
-
-  is_made_by(seed, :conservator, digits) or is_made_by(seed, :archivist, digits)
-}
-
-fn is_made_by(seed: Seed, sender: Role, digits: [Digit]) -> Bool {
-  require digits.size == digit_count
-
-  list = unpack(digits)
-  digits == pack(list, seal(seed, sender, list)) or digits == card_digits(seed, sender)
 }
 
 // A code is always accepted, and restores exactly the shortlist that was sent.

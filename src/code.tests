@@ -49,6 +49,24 @@ test "a card and a shortlist's code aren't taken for each other" (
   expect not is_card(seed, sender, encode(seed, sender, each(list, lookalike)))
 }
 
+test "a card or a list is from its sender alone, and with a typo it's from nobody" (
+  seed: Seed,
+  sender: Role,
+  list: Shortlist?,
+) {
+  sent = if list is some(objects) {
+    encode(seed, sender, objects)
+  } else {
+    encode_card(seed, sender)
+  }
+
+  expect is_from(seed, sender, sent) and not is_from(seed, sender.partner(), sent)
+  expect is_from_either_side(seed, sent)
+
+  typo = (if sent.starts_with("2") { "3" } else { "2" }) + sent[1..]
+  expect not is_from(seed, sender, typo) and not is_from_either_side(seed, typo)
+}
+
 test "each digit keeps its character" {
   expect write_digits(List.filled_by(32, digit => Digit(digit)))
     == "23456-789AB-CDEFG-HJKLM-NPQRS-TUVWX-YZ"

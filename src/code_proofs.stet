@@ -123,12 +123,6 @@ proof fn stretch_of_typo_is_ill_formed(sent: [u8], typed: [u8], at: Int, start: 
   }
 }
 
-// A story calls this to learn that the seal's hash returns, which a claim only supposes.
-pub fn is_from_seed(seed: Seed, sent: Str) -> Bool {
-  digits = read_digits(sent) catch _ { return false }
-  is_real(seed, digits)
-}
-
 // Likewise for a card's hash. It gives nothing back, since only the game may make a card.
 pub fn hash_card(seed: Seed, sender: Role) { _ = card_digits(seed, sender) }
 

@@ -133,7 +133,9 @@ pub fn refuses_typo(
     sender.code_on_page() else return proof_only(true)
   }
 
-  if not code.is_from_seed(sender.game.seed, sent) { return proof_only(false) }
+  // This is always true of `sent`. It's asked so that the code's seal is really worked out, since
+  // the prover knows nothing about a hash until the story has seen it finish.
+  if not code.is_from_either_side(sender.game.seed, sent) { return proof_only(false) }
 
   trimmed = unicode.trim(typed)
   spec is_code = code.is_copy_of(sent.bytes, meant.bytes) and code.has_firm_ends(meant.bytes)
@@ -198,7 +200,7 @@ pub fn delivers_in_message(
   proof code.copy_reads_alike(sent.bytes, written.bytes)
   code.hash_card(chosen, role)
   spec card = code.card_digits(chosen, role)
-  is_good = code.problem_with(chosen, role, written) is none
+  is_good = code.is_from(chosen, role, written)
   prove if is_there { is_good }
   prove if is_there { is_card == (code.digits_in(written.bytes) == card) }
   prove if is_there and not is_card { code.list_in(written.bytes) == list }
@@ -270,14 +272,14 @@ fn enter_by_hand(edit mine: Desk, found: Str) {
     and mine.game.named == before.named
   claim if before.named is none
       and is_whole
-      and code.problem_with(before.seed, before.role.partner(), found) is none {
+      and code.is_from(before.seed, before.role.partner(), found) {
     game.has_entered_one(before, mine.game, card, found)
   }
 
   (chosen, partner) = (copy mine.game.seed, mine.game.role.partner())
   code.hash_card(chosen, partner)
   trimmed = unicode.trim(found)
-  is_good = code.problem_with(chosen, partner, trimmed) is none
+  is_good = code.is_from(chosen, partner, trimmed)
   is_card = code.is_card(chosen, partner, trimmed)
   mine.enter_code(found)
 

@@ -240,9 +240,8 @@ pub fn Game.receive(edit self, typed: Str) -> Size {
 // Enters each of the partner's codes in turn. One that's refused changes nothing.
 pub fn Game.receive_each(edit self, codes: [Str]) {
   spec card = code.card_digits(old @seed, old @role.partner())
-  spec are_good = old @named is none and every typed in codes {
-    code.problem_with(old @seed, old @role.partner(), typed) is none
-  }
+  spec are_good = old @named is none
+    and every typed in codes { code.is_from(old @seed, old @role.partner(), typed) }
 
   claim identical(self, Game { ..old self, exchanges: @exchanges, partner_clues: @partner_clues })
   claim if are_good { has_entered(old self, self, card, codes) }

@@ -50,18 +50,18 @@ pub fn codes_in(text: Str) -> List<Str> {
 
 // Just the codes that are `sender`'s card or one of their shortlists.
 pub fn codes_from(seed: Seed, sender: Role, text: Str) -> List<Str> {
-  claim every found in result { code.problem_with(seed, sender, found) is none }
+  claim every found in result { code.is_from(seed, sender, found) }
   claim every found in result {
     code.is_well_formed(found.bytes) and code.has_firm_ends(found.bytes)
   }
 
   claim every found in codes_in(text) {
-    if code.problem_with(seed, sender, found) is none { result.has(found) }
+    if code.is_from(seed, sender, found) { result.has(found) }
   }
 
   claim result.is_empty() or code.holds_code(text.bytes)
 
-  codes_in(text).filter(found => code.problem_with(seed, sender, found) is none)
+  codes_in(text).filter(found => code.is_from(seed, sender, found))
 }
 
 pub data Reject { written: Str, problem: BadCode, end: Size }
@@ -72,8 +72,8 @@ pub fn rejects_in(seed: Seed, sender: Role, text: Str) -> List<Reject> {
   for start in 0..text.size {
     if start < known_until or not starts_word(text.bytes, start) { continue }
 
-    is_real = is_real_at(seed, text, start)
-    known_end = if is_real {
+    is_good = is_good_code_at(seed, text, start)
+    known_end = if is_good {
       some(start + code_size)
     } else {
       end_of_slip(seed, sender, text, start)
@@ -86,7 +86,7 @@ pub fn rejects_in(seed: Seed, sender: Role, text: Str) -> List<Reject> {
 
     // What looked like a code was just words that are joined on to this one.
     while rejects.last() is some(last) and last.end > start { _ = rejects.pop() }
-    if not is_real {
+    if not is_good {
       rejects.push(Reject { written: text[start..end], problem: :mistyped, end })
     }
 
@@ -120,7 +120,7 @@ fn end_of_slip(seed: Seed, sender: Role, text: Str, start: Size) -> Size? {
   // A word that's joined on to a good code could pass the seal by chance.
   end = try ends.max()
   for at in start..end {
-    if is_real_at(seed, text, at) { return none }
+    if is_good_code_at(seed, text, at) { return none }
   }
 
   end
@@ -146,11 +146,9 @@ fn lookalike_at(seed: Seed, sender: Role, text: Str, start: Size) -> Reject? {
   Reject { written, problem: try code.problem_with(seed, sender, written), end }
 }
 
-fn is_real_at(seed: Seed, text: Str, start: Int) -> Bool {
-  is_code_at(text.bytes, start)
-    and Role.all.any(
-      sender => code.problem_with(seed, sender, text[start..start + code_size]) is none
-    )
+// Whether a good code is written at `start`, even if it's your own side's.
+fn is_good_code_at(seed: Seed, text: Str, start: Int) -> Bool {
+  is_code_at(text.bytes, start) and code.is_from_either_side(seed, text[start..start + code_size])
 }
 
 // "black-white-green" has a code's shape too.
