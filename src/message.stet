@@ -1,9 +1,9 @@
 // Finds the codes in a message, such as "For C2 and C3: 6N4T2-2262A-6SZAY."
-import unicode
 import ./code { BadCode }
 import ./facts { Role }
-import ./layout { code_size, ends_word, is_word_byte, starts_word }
+import ./layout { code_size, is_word_byte, starts_word }
 import ./seed { Seed }
+import ./slip
 
 // A block of six isn't cut down to five, so a doubled character is still refused.
 fn is_code_at(text: [u8], start: Int) -> Bool {
@@ -76,7 +76,7 @@ pub fn rejects_in(seed: Seed, sender: Role, text: Str) -> List<Reject> {
     known_end = if is_good {
       some(start + code_size)
     } else {
-      end_of_slip(seed, sender, text, start)
+      slip.size_of_slipped_code(seed, sender, text[start..]).map(size => start + size)
     }
 
     end = known_end else {
@@ -96,46 +96,6 @@ pub fn rejects_in(seed: Seed, sender: Role, text: Str) -> List<Reject> {
   rejects
 }
 
-// Where it ends, if one of `sender`'s codes is at `start` with one character changed, lost or
-// added. Its shape can't tell such a code from words, but its seal can.
-fn end_of_slip(seed: Seed, sender: Role, text: Str, start: Size) -> Size? {
-  var ends = List<Size>()
-  for place in 0..=layout.fitting_size(text.bytes[start..]) {
-    head = text.bytes[start..start + place]
-    for size in slip_sizes(text[start + place..]) {
-      // The code goes on from the same place if a character was added, or else from the next.
-      for next_place in place..=min(place + 1, code_size) {
-        tail_start = start + place + size
-        end = tail_start + code_size - next_place
-        tail = text.bytes.slice(tail_start, end) else continue
-        if ends_word(text.bytes, end)
-            and layout.fits(tail, next_place)
-            and code.is_nearly_from(seed, sender, head, tail) {
-          ends.push(end)
-        }
-      }
-    }
-  }
-
-  // A word that's joined on to a good code could pass the seal by chance.
-  end = try ends.max()
-  for at in start..end {
-    if is_good_code_at(seed, text, at) { return none }
-  }
-
-  end
-}
-
-// How many bytes a slip at the start of `rest` may take. A lost character takes none, and an emoji
-// or a line break is one character to a person, though it may be several Chars.
-fn slip_sizes(rest: Str) -> List<Size> {
-  var sizes: List<Size> = [0]
-  if rest.bytes.decode_char(0) is some((_, size)) { sizes.push(size) }
-  sizes.push_unique(unicode.first_graphemes(rest, 1).size)
-  sizes.push_unique(rest.bytes.skip(0, layout.line_breaks))
-  sizes
-}
-
 // Another seed's code, or one with worse damage, can be told only by its shape.
 fn lookalike_at(seed: Seed, sender: Role, text: Str, start: Size) -> Reject? {
   if not is_code_at(text.bytes, start) { return none }
@@ -147,7 +107,7 @@ fn lookalike_at(seed: Seed, sender: Role, text: Str, start: Size) -> Reject? {
 }
 
 // Whether a good code is written at `start`, even if it's your own side's.
-fn is_good_code_at(seed: Seed, text: Str, start: Int) -> Bool {
+pub fn is_good_code_at(seed: Seed, text: Str, start: Int) -> Bool {
   is_code_at(text.bytes, start) and code.is_from_either_side(seed, text[start..start + code_size])
 }
 
