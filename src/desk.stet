@@ -11,6 +11,7 @@ import ./field { Field }
 import ./game { Game, Refusal }
 import ./message
 import ./museum { ObjectId }
+import ./reject { Reject }
 import ./shortlist { Shortlist }
 
 pub type CrossedOut = [[Bool; value_count]; 2]
@@ -216,6 +217,7 @@ pub fn Desk.send(edit self) {
 pub fn Desk.enter_code(edit self, typed: Str) {
   trimmed = unicode.trim(typed)
   is_one_code = code.stands_alone(@game.seed, trimmed)
+    or reject.stands_alone(@game.seed, @game.role.partner(), trimmed)
   (if is_one_code { @open_code(trimmed) } else { @open_message(trimmed) }) catch e {
     problem = match e {
       BadCode(bad) => bad.message
@@ -258,7 +260,7 @@ fn Desk.open_message(edit self, text: Str) {
 
   (chosen, partner) = (@game.seed, @game.role.partner())
   codes = message.codes_from(chosen, partner, text)
-  last = codes.last() else fail message.refusal(chosen, partner, text)
+  last = codes.last() else fail reject.problem_with_message(chosen, partner, text)
 
   (had_card, had_count) = (@game.has_card(), @game.exchanges.size)
   @game.receive_each(codes)
@@ -266,11 +268,11 @@ fn Desk.open_message(edit self, text: Str) {
   if has_new_card { @is_on_board = true }
   if has_new_list { @open_page(:exchange(@game.exchanges.size - 1)) }
   if not has_new_card and not has_new_list { @open_code(last) }
-  @dialog = notice_of(message.rejects_in(chosen, partner, text))
+  @dialog = notice_of(reject.rejects_in(chosen, partner, text))
 }
 
 // Without this, a quoted list that opened could be taken for the one that was mistyped.
-fn notice_of(rejects: [message.Reject]) -> Dialog? {
+fn notice_of(rejects: [Reject]) -> Dialog? {
   first = try rejects.first()
   more = if rejects.size == 1 { "" } else { ", and {rejects.size - 1} more" }
   :notice(

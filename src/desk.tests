@@ -1,8 +1,7 @@
 // Pasting whole messages. The codes are for "paper moon", as the Archivist sees them.
 import ./player { Player, each_way_to_paste, pasted, right }
 import ./samples {
-  five, five_numbers, just, mistyped_five, nine, nine_numbers, numbers, own_card, own_list, seed_of,
-  their_card,
+  five, five_numbers, just, nine, nine_numbers, numbers, own_card, own_list, seed_of, their_card,
 }
 
 test "a code is picked out of a message, whose words apply no clue" {
@@ -43,20 +42,6 @@ test "a card and a list come in one message, and a reply's quoted codes are pass
   expect arc.state.dialog is none
 }
 
-test "a message with only your own side's codes, or with none, is refused" {
-  var arc = Player.new(:archivist)
-  before = copy arc.state.game
-  for (text, problem) in [
-    ("Thanks for {own_card}!", "That code is from your own side."),
-    ("No code yet, sorry. Try me on 2027-01-09.", "No code was found."),
-    ("You sent {own_list}\nand {own_card}", "That code is from your own side."),
-    ("Thanks", "No code was found."),
-  ] {
-    expect arc.press(pasted(text)).contains(problem)
-    expect arc.press("\x1b").contains("0 exchanges") and arc.state.game == before
-  }
-}
-
 test "several lists are entered in order, and the last new one opens" {
   var arc = Player.new(:archivist)
   screen = arc.press(each_way_to_paste("{nine}, then {five}, and again {nine}"))
@@ -88,58 +73,6 @@ test "any other word of one character is ignored" {
   var arc = Player.new(:archivist)
   _ = arc.press(pasted(each("2 {nine}", "y {nine}", "{nine} x", "{nine} - 6", "6: {nine}")))
   expect numbers(arc.state.shown()) == nine_numbers
-}
-
-test "a bad code beside good ones is named, and costs nothing" {
-  (bad, rest, reason) = each(
-    (mistyped_five, "", "A character is mistyped."),
-    ("2426A-223J2-AHB1H", "", "A character is mistyped."),
-    ("2426A-223J2-A0B1H", "", "Codes have only"),
-    ("32222-22222-8UJA9", "", "That code is garbled"),
-    (mistyped_five, "{own_list} 32222-22222-8UJA9", "and 1 more."),
-  )
-  var arc = Player.new(:archivist)
-  if each(true, false) { _ = arc.press(pasted(nine) + "\t") }
-  notice = arc.press(pasted("Here's C4: {bad} {rest}\n> {nine}"))
-  expect notice.contains("{bad} was refused") and notice.contains(reason)
-  screen = arc.press("\r")
-  expect screen.contains("Code 1, received: 9 objects") and screen.contains("1 exchange,")
-}
-
-test "the notice names the first bad code of any kind, and counts the rest" {
-  var arc = Player.new(:archivist)
-  notice = arc.press(pasted("2426A-223J2-AHBL, 2323A-2A322-WTVQ9, A7N8E-N2M2A-DUW6X and {nine}"))
-  expect notice.contains("2426A-223J2-AHBL was refused, and 2 more.")
-  expect notice.contains("A character is mistyped.")
-  screen = arc.press("\r")
-  expect screen.contains("Code 1, received: 9 objects") and screen.contains("1 exchange,")
-}
-
-test "a message with just a bad code of your partner's says what's wrong with it" {
-  var arc = Player.new(:archivist)
-  before = copy arc.state.game
-  screen = arc.press(pasted(each("C4: {mistyped_five}.", "> {own_list}\n{mistyped_five}")))
-  expect screen.contains("A character is mistyped. No turn was used.") and arc.state.game == before
-}
-
-test "a code that's typed alone with a 1 in it is told what a code can have" {
-  var arc = Player.new(:archivist)
-  expect arc.press("e2426A-223J2-AHB1H\r").contains("Codes have only")
-}
-
-test "words, a date and punctuation around a good code get no notice" {
-  var arc = Player.new(:archivist)
-  _ = arc.press(pasted("black-white-green, 2027-01-09: {nine}."))
-  expect numbers(arc.state.shown()) == nine_numbers and arc.state.dialog is none
-}
-
-test "hyphenated words aren't reported as a bad code" {
-  var arc = Player.new(:archivist)
-  expect arc.press(pasted("It's black-white-green")).contains("No code was found.")
-  expect arc.press("\x1b" + pasted("cards-{own_card}")).contains("from your own side")
-
-  _ = arc.press("\x1b" + pasted(each("Three-seven-eight {nine}", "these-lists-{nine}-serve-clues")))
-  expect numbers(arc.state.shown()) == nine_numbers and arc.state.dialog is none
 }
 
 test "a message that's pasted over a refusal takes its place" {
