@@ -47,7 +47,7 @@ test "every way to mistype one character of a card is refused" {
   for at, meant in card.bytes {
     for byte in u8(' ')..='~' {
       if byte.upper_ascii() == meant or (byte == ' ' and meant == '-') { continue }
-      arc.state.enter_code("{card[..at]}{Char(byte)}{card[at + 1..]}")
+      arc.state.enter_text("{card[..at]}{Char(byte)}{card[at + 1..]}")
       expect arc.state.dialog is some(:enter_code(_)) and arc.state.game == before
     }
   }

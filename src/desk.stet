@@ -214,7 +214,7 @@ pub fn Desk.send(edit self) {
 }
 
 // Takes a code or a whole message. One that's refused stays in the dialog, to be corrected.
-pub fn Desk.enter_code(edit self, typed: Str) {
+pub fn Desk.enter_text(edit self, typed: Str) {
   trimmed = unicode.trim(typed)
   is_one_code = code.stands_alone(@game.seed, trimmed)
     or reject.stands_alone(@game.seed, @game.role.partner(), trimmed)

@@ -153,7 +153,7 @@ test "drawn messages leave the desk as entering their codes one by one does" (
       text.add(filler.text + if is_lower { one.lower_ascii() } else { one })
     }
 
-    pasting.enter_code("Hi{text}!")
+    pasting.enter_text("Hi{text}!")
 
     theirs = pieces.map(part => part.1).filter(piece => piece is :their_card | :their_list(_))
     var entered = List<Piece>()
@@ -163,7 +163,7 @@ test "drawn messages leave the desk as entering their codes one by one does" (
     }
 
     if entered.is_empty() { entered.extend(theirs.last_items(1)) }
-    for piece in entered { by_hand.enter_code(written(piece, by_hand.game)) }
+    for piece in entered { by_hand.enter_text(written(piece, by_hand.game)) }
 
     expect pasting == Desk { ..by_hand, dialog: pasting.dialog }
     expect (pasting.dialog is some(:enter_code(_))) == theirs.is_empty()

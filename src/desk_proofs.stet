@@ -32,7 +32,7 @@ pub fn delivers_shortlist(edit sender: Desk, edit receiver: Desk, typed: Str) ->
       and code.decode(receiver.game.seed, receiver.game.role.partner(), trimmed) == list
   }
 
-  receiver.enter_code(typed)
+  receiver.enter_text(typed)
   opened = receiver.shown()
   proof_only(
     if code.is_copy_of(sent.bytes, trimmed.bytes) {
@@ -56,7 +56,7 @@ pub fn hands_over_turn(edit sender: Desk, edit receiver: Desk) -> ProofOnly<Bool
   }
 
   sent = sender.code_on_page() else return proof_only(false)
-  receiver.enter_code(sent)
+  receiver.enter_text(sent)
   proof_only(
     if game.has_only_real_codes(receiver_before.game, sender_before.game) {
       not sender.game.is_my_turn()
@@ -81,7 +81,7 @@ pub fn delivers_card(sender: Desk, edit receiver: Desk, typed: Str) -> ProofOnly
   trimmed = unicode.trim(typed)
   proof code.copy_reads_alike(card.bytes, trimmed.bytes)
   before = copy receiver
-  receiver.enter_code(typed)
+  receiver.enter_text(typed)
   proof_only(
     if code.is_copy_of(card.bytes, trimmed.bytes) {
       receiver.game.partner_clues == sender.game.half.clues
@@ -106,7 +106,7 @@ pub fn refuses_own_card(edit own: Desk, typed: Str) -> ProofOnly<Bool> fails not
   trimmed = unicode.trim(typed)
   proof code.copy_reads_alike(card.bytes, trimmed.bytes)
   before = copy own
-  own.enter_code(typed)
+  own.enter_text(typed)
   proof_only(
     if code.is_copy_of(card.bytes, trimmed.bytes) {
       own.dialog is some(:enter_code(_)) and identical(own, Desk { ..before, dialog: own.dialog })
@@ -162,7 +162,7 @@ pub fn refuses_typo(
   }
 
   before = copy receiver
-  receiver.enter_code(typed)
+  receiver.enter_text(typed)
   proof_only(
     if is_typo {
       receiver.dialog is some(:enter_code(entry))
@@ -209,7 +209,7 @@ pub fn delivers_in_message(
   prove if is_there { codes.has(written) }
 
   spec before = receiver.game
-  receiver.enter_code(typed)
+  receiver.enter_text(typed)
   prove game.has_entered(before, receiver.game, card, codes)
   prove if is_there and is_card { receiver.game.has_card() }
   prove if is_there and not is_card {
@@ -251,7 +251,7 @@ pub fn enters_one_by_one(edit pasting: Desk, typed: Str) -> ProofOnly<Bool> fail
     proof game.one_more_code(before.game, earlier, by_hand.game, card, codes, at)
   }
 
-  pasting.enter_code(typed)
+  pasting.enter_text(typed)
   proof_only(
     pasting.game.exchanges == by_hand.game.exchanges
       and pasting.game.has_card() == by_hand.game.has_card()
@@ -281,7 +281,7 @@ fn enter_by_hand(edit mine: Desk, found: Str) {
   trimmed = unicode.trim(found)
   is_good = code.is_from(chosen, partner, trimmed)
   is_card = code.is_card(chosen, partner, trimmed)
-  mine.enter_code(found)
+  mine.enter_text(found)
 
   prove if before.named is none and is_whole and is_good and not is_card {
     game.counts_once(before, mine.game, game.Exchange {

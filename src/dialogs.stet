@@ -85,7 +85,7 @@ fn enter_code(edit state: Desk, entry: CodeEntry) {
 
     hints.show([("Enter", "open it"), ("Esc", "back")])
 
-    if is_submitted or is_replaced { state.enter_code(input.text()) }
+    if is_submitted or is_replaced { state.enter_text(input.text()) }
     if edit state.dialog is some(:enter_code(still_open)) { still_open.field = input }
     if ui.is_pressed(:escape) { state.dialog = none }
   })

@@ -67,7 +67,7 @@ fn expect_field_holds(start: Player, keys: Str, text: Str) {
   var typing = Player.at(start.state, 24), whole = copy start.state
   typing.session.send_keys("e{keys}\r")
   _ = typing.press("")
-  whole.enter_code(text)
+  whole.enter_text(text)
 
   expect typing.state.game == whole.game
   if typing.state.dialog is some(:enter_code(entry)) {

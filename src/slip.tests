@@ -65,8 +65,8 @@ fn slips_of(sent: Str, characters: [Text]) -> List<Text> {
 fn expect_noticed(start: Desk, quoted: Str, sent: Str, slipped: Str, around: (Str, Str)) {
   text = "Here: {around.0}{slipped}{around.1} and that's all"
   var alone = copy start, replying = copy start
-  alone.enter_code(text)
-  replying.enter_code("{text}\n> {quoted}")
+  alone.enter_text(text)
+  replying.enter_text("{text}\n> {quoted}")
 
   if message.codes_in(slipped.upper_ascii()).has(sent.upper_ascii()) {
     expect alone.dialog is none and replying.dialog is none and replying.game != start.game
@@ -98,7 +98,7 @@ const odd_characters: List<Text> = [
 
 test "every slip in one code is noticed" {
   var arc = Player.new(:archivist).state
-  arc.enter_code(nine)
+  arc.enter_text(nine)
   printable = List.filled_by(95, at => "{Char(u8(32 + at))}")
   for slipped in slips_of(five, printable + odd_characters) {
     expect_noticed(arc, nine, five, slipped, ("", ""))
@@ -125,7 +125,7 @@ test "a slip in any code or card of your partner's is noticed, whatever is aroun
   var mine = Player.new(role).state
   (chosen, partner) = (copy mine.game.seed, role.partner())
   quoted = code.encode(chosen, partner, just(if list == just(0) { 1 } else { 0 }))
-  mine.enter_code(quoted)
+  mine.enter_text(quoted)
 
   upper = match list {
     some(objects) => code.encode(chosen, partner, objects)

@@ -38,7 +38,7 @@ fn handle_paste(edit state: Desk) {
     }
 
     state.is_reading_help = false
-    state.enter_code(typed)
+    state.enter_text(typed)
     true
   })
 }

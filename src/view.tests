@@ -75,7 +75,7 @@ test "whitespace in place of any one character of a code isn't trimmed into a go
   for at in 0..sent.size {
     for slip in ["\t", "\u{a0}", "\u{3000}"] {
       for padding in ["", " "] {
-        ben.state.enter_code("{padding}{sent[..at]}{slip}{sent[at + 1..]}{padding}")
+        ben.state.enter_text("{padding}{sent[..at]}{slip}{sent[at + 1..]}{padding}")
         expect ben.state.dialog is some(:enter_code(_)) and ben.state.game.exchanges.is_empty()
       }
     }
@@ -219,7 +219,7 @@ test "whatever keys came before, a paste is entered as on the catalog, unless a 
       var expected = copy ann.state
       if not is_asking and expected.game.named is none {
         (expected.dialog, expected.is_reading_help) = (none, false)
-        expected.enter_code(text)
+        expected.enter_text(text)
       }
 
       _ = ann.press(pasted(text))
