@@ -18,8 +18,8 @@ pub type CrossedOut = [[Bool; value_count]; 2]
 
 pub type Page = catalog | shortlist | exchange(Size)
 
-// The dialog makes its `field` from `typed`, which is the text that was refused.
-pub data CodeEntry { typed: Text = "", problem: Text = "", field: Field? = none }
+// `problem` is why the field's text was last refused, and is empty if it never was.
+pub data CodeEntry { field: Field, problem: Text = "" }
 
 // `row` counts among the lists that were received.
 pub data ListChoice { id: ClueId, row: Size }
@@ -213,6 +213,29 @@ pub fn Desk.send(edit self) {
   @open_page(:exchange(at))
 }
 
+pub fn Desk.ask_for_code(edit self) {
+  @dialog = :enter_code(CodeEntry { field: Field.holding("") })
+}
+
+// What a paste does, wherever it lands in a game that's still on.
+pub fn Desk.paste(edit self, text: Str) {
+  match edit @dialog {
+    // It closes whatever is only there to be read.
+    none | some(:notice(_) | :clue_card) => {
+      @is_reading_help = false
+      @enter_text(text)
+    }
+    some(:enter_code(entry)) => if entry.problem.is_empty() or field.is_fragment(text) {
+      entry.field.insert(text)
+    } else {
+      // Added to what was refused, a new message would get its blame.
+      entry.field = Field.holding(text)
+      @enter_text(entry.field.text())
+    }
+    some(:send(_) | :name(..) | :choose_list(_)) => {}
+  }
+}
+
 // Takes a code or a whole message. One that's refused stays in the dialog, to be corrected.
 pub fn Desk.enter_text(edit self, typed: Str) {
   trimmed = unicode.trim(typed)
@@ -224,8 +247,14 @@ pub fn Desk.enter_text(edit self, typed: Str) {
       Refusal(refusal) => refusal.message
     }
 
-    @dialog = :enter_code(CodeEntry { typed, problem })
+    @dialog = :enter_code(CodeEntry { field: @field_holding(typed), problem })
   }
+}
+
+// If the text came from the open field, that's kept, along with its cursor and what it can undo.
+fn Desk.field_holding(self, typed: Str) -> Field {
+  if @dialog is some(:enter_code(entry)) and entry.field.text() == typed { return entry.field }
+  Field.holding(typed)
 }
 
 fn Desk.open_code(edit self, typed: Str) {

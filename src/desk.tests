@@ -1,5 +1,6 @@
-// Pasting whole messages. The codes are for "paper moon", as the Archivist sees them.
-import ./player { Player, each_way_to_paste, pasted, right }
+// What a paste does on each screen, and what a message leaves on the desk.
+import ./facts { Role }
+import ./player { Player, busy_keys, each_way_to_paste, pasted, right }
 import ./samples {
   five, five_numbers, just, nine, nine_numbers, numbers, own_card, own_list, seed_of, their_card,
 }
@@ -114,6 +115,38 @@ test "the dialogs for naming, sending and choosing a list ignore a paste" {
   expect arc.state == before
 }
 
+test "whatever keys came before, a paste is entered as on the catalog, unless a question is open" (
+  role: Role,
+  choices: List<u8>,
+) {
+  set_time_limit(120s)
+  start = Player.new(role).state
+  var ben = Player.new(role.partner())
+  _ = ben.press("a")
+  (card, sent) = (ben.clue_card(), ben.send())
+  texts = [sent, "My card is {card}, and here's {sent}", "{card} and {sent}X", "No code yet"]
+
+  // The field that e opens has its own rules for a paste.
+  drawn = choices.first_items(20).map(choice => busy_keys[Int(choice) % busy_keys.size])
+  keys = drawn.filter(key => key != "e").join("")
+  for last_key in ["", "?", "k", "s"] {
+    for text in texts {
+      var ann = Player.at(start, 24)
+      _ = ann.press(keys + last_key)
+
+      is_asking = ann.state.dialog is some(:send(_) | :name(..) | :choose_list(_))
+      var expected = copy ann.state
+      if not is_asking and expected.game.named is none {
+        (expected.dialog, expected.is_reading_help) = (none, false)
+        expected.enter_text(text)
+      }
+
+      _ = ann.press(pasted(text))
+      expect ann.state == expected
+    }
+  }
+}
+
 type Pick = Int where 0 <= it < 4
 type Piece = their_card | their_list(Pick) | my_card | my_list(Pick) | typo(Pick) | other_seed(Pick)
 
@@ -141,7 +174,7 @@ fn written(piece: Piece, current: Game) -> Text {
 
 // The model enters the partner's new codes by hand, or else the last of their old ones.
 test "drawn messages leave the desk as entering their codes one by one does" (
-  role: facts.Role,
+  role: Role,
   messages: List<List<(Filler, Piece, Bool)>>,
 ) {
   var pasting = Player.new(role).state

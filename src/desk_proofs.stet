@@ -166,7 +166,7 @@ pub fn refuses_typo(
   proof_only(
     if is_typo {
       receiver.dialog is some(:enter_code(entry))
-        and entry.typed == typed
+        and (entry.field.text() == typed or identical(entry.field, Field.holding(typed)))
         and identical(receiver, Desk { ..before, dialog: receiver.dialog })
     }
   )

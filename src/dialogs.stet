@@ -2,7 +2,6 @@
 import extra/term_ui as ui
 import ./clue { clue_ids }
 import ./desk { CodeEntry, Confirmation, Desk, ListChoice }
-import ./field { Field }
 import ./hints
 import ./museum { ObjectId }
 import ./styles
@@ -64,29 +63,17 @@ fn clue_card(edit state: Desk) {
   })
 }
 
-fn enter_code(edit state: Desk, entry: CodeEntry) {
-  var input = entry.field else Field.holding(entry.typed)
-
-  // Added to what was refused, a new message would get its blame.
-  var is_replaced = false
-  ui.intercept_keys(event => {
-    :paste(typed) = event else return false
-    if entry.problem.is_empty() or field.is_fragment(typed) { return false }
-
-    (input, is_replaced) = (Field.holding(typed), true)
-    true
-  })
-
+fn enter_code(edit state: Desk, take entry: CodeEntry) {
   ui.dialog("enter code", "Enter your partner's code", gap: 1, () => {
-    is_submitted = input.show()
+    is_submitted = entry.field.show()
     if not entry.problem.is_empty() {
       ui.text("{entry.problem} No turn was used.", style: styles.bad)
     }
 
     hints.show([("Enter", "open it"), ("Esc", "back")])
 
-    if is_submitted or is_replaced { state.enter_text(input.text()) }
-    if edit state.dialog is some(:enter_code(still_open)) { still_open.field = input }
+    state.dialog = :enter_code(entry)
+    if is_submitted { state.enter_text(entry.field.text()) }
     if ui.is_pressed(:escape) { state.dialog = none }
   })
 }

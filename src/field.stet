@@ -16,11 +16,10 @@ pub fn Field.holding(text: Str) -> Field {
 
 pub fn Field.text(self) -> Text { @editor.text() }
 
-// Returns true at Enter.
+// Returns true at Enter. It never sees a paste, since Desk.paste decides what one does.
 pub fn Field.show(edit self) -> Bool {
   ui.intercept_keys(event => {
     match event {
-      :paste(text) => @paste(on_one_line(text))
       :key(:tab, :plain) | :key(:char('j'), :ctrl) | :key(:enter, :alt) =>
         _ = @editor.handle_event(:key(:char(' '), :plain))
       :key(:char('r' | 's'), :ctrl) => {}  // There's no history to search.
@@ -33,8 +32,8 @@ pub fn Field.show(edit self) -> Bool {
   ui.command_input("code", edit @editor, placeholder: "XXXXX-XXXXX-XXXXX", max_rows: 3)
 }
 
-fn Field.paste(edit self, text: Str) {
-  spaced = set_apart(@editor.before_cursor, text, @editor.after_cursor)
+pub fn Field.insert(edit self, text: Str) {
+  spaced = set_apart(@editor.before_cursor, on_one_line(text), @editor.after_cursor)
   _ = @editor.handle_event(:paste(spaced))
 }
 

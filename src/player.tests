@@ -15,6 +15,33 @@ pub const right = "\x1b[C"
 pub const left = "\x1b[D"
 pub const confirm = "\x1b[C\r"
 
+// Keys to draw from, which between them reach every screen of a game.
+pub const busy_keys: List<Text> = [
+  up,
+  down,
+  left,
+  right,
+  "\t",
+  "\x1b[6~",
+  " ",
+  "x",
+  "r",
+  "a",
+  "c",
+  "s{confirm}",
+  "e",
+  "n",
+  "k",
+  "b",
+  "1",
+  "2",
+  "4\r",
+  "u",
+  "?",
+  "\r",
+  "\x1b",
+]
+
 pub data Player { state: Desk, session: ui.Session }
 
 pub fn Player.new(role: Role, words: Str = "paper moon", rows: Size = 24) -> Player {

@@ -2,7 +2,7 @@
 import extra/term_ui as ui
 import ./catalog_view
 import ./clue_view
-import ./desk { CodeEntry, Desk }
+import ./desk { Desk }
 import ./dialogs
 import ./ending
 import ./game { Game }
@@ -28,17 +28,10 @@ pub fn show(edit state: Desk) {
   if state.dialog is none { handle_keys(edit state) } else { dialogs.show(edit state) }
 }
 
-// A paste closes whatever is only there to be read.
 fn handle_paste(edit state: Desk) {
   ui.intercept_keys(event => {
-    :paste(typed) = event else return false
-    match state.dialog {
-      none | some(:notice(_) | :clue_card) => {}
-      some(:enter_code(_) | :send(_) | :name(..) | :choose_list(_)) => return false
-    }
-
-    state.is_reading_help = false
-    state.enter_text(typed)
+    :paste(text) = event else return false
+    state.paste(text)
     true
   })
 }
@@ -53,7 +46,7 @@ fn handle_keys(edit state: Desk) {
 
   clue_view.handle_keys(edit state)
   if ui.is_pressed(:char('s')) { state.ask_to_send() }
-  if ui.is_pressed(:char('e')) { state.dialog = :enter_code(CodeEntry {}) }
+  if ui.is_pressed(:char('e')) { state.ask_for_code() }
   if ui.is_pressed(:char('k')) { state.dialog = :clue_card }
   if ui.is_pressed(:char('b')) { state.is_on_board = not state.is_on_board }
   if ui.is_pressed(:char('n')) { state.ask_to_name() }

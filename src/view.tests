@@ -1,5 +1,5 @@
 import ./facts { Facet, Role }
-import ./player { Player, confirm, down, left, pasted, right, up }
+import ./player { Player, busy_keys, confirm, down, left, pasted, right, up }
 
 test "each partner sees their own facts and clues" {
   role = each(Role.all)
@@ -140,32 +140,6 @@ test "there's nothing to name or shortlist on an empty page" {
     and ann.state.game.named is none
 }
 
-const busy_keys: List<Text> = [
-  up,
-  down,
-  left,
-  right,
-  "\t",
-  "\x1b[6~",
-  " ",
-  "x",
-  "r",
-  "a",
-  "c",
-  "s{confirm}",
-  "e",
-  "n",
-  "k",
-  "b",
-  "1",
-  "2",
-  "4\r",
-  "u",
-  "?",
-  "\r",
-  "\x1b",
-]
-
 // With their card, the groups that their clues name may show. Without it, nothing may.
 test "no keys and no size of window bring up the partner's facts" (
   role: Role,
@@ -192,39 +166,6 @@ test "no keys and no size of window bring up the partner's facts" (
           expect allowed.contains(name) or not screen.contains(name)
         }
       }
-    }
-  }
-}
-
-test "whatever keys came before, a paste is entered as on the catalog, unless a question is open" (
-  role: Role,
-  choices: List<u8>,
-) {
-  set_time_limit(120s)
-  start = Player.new(role).state
-  var ben = Player.new(role.partner())
-  _ = ben.press("a")
-  (card, sent) = (ben.clue_card(), ben.send())
-  texts = [sent, "My card is {card}, and here's {sent}", "{card} and {sent}X", "No code yet"]
-
-  // The field that e opens has its own rules for a paste.
-  drawn = choices.first_items(20).map(choice => busy_keys[Int(choice) % busy_keys.size])
-  keys = drawn.filter(key => key != "e").join("")
-  for last_key in ["", "?", "k", "s"] {
-    for text in texts {
-      var ann = Player.at(start, 24)
-      _ = ann.press(keys + last_key)
-
-      is_asking = ann.state.dialog is some(:send(_) | :name(..) | :choose_list(_))
-      var expected = copy ann.state
-      if not is_asking and expected.game.named is none {
-        (expected.dialog, expected.is_reading_help) = (none, false)
-        expected.enter_text(text)
-      }
-
-      _ = ann.press(pasted(text))
-      if edit ann.state.dialog is some(:enter_code(entry)) { entry.field = none }
-      expect ann.state == expected
     }
   }
 }
