@@ -1,31 +1,53 @@
 // The dialogs that open over the game's screen.
 import extra/term_ui as ui
 import ./clue { clue_ids }
-import ./desk { CodeEntry, Confirmation, Desk, ListChoice }
+import ./desk { CodeEntry, Confirmation, Desk, Dialog, ListChoice }
+import ./facts { Role }
 import ./hints
 import ./museum { ObjectId }
 import ./styles
 
 const max_list_rows = 6  // Any more lists scroll.
 
+// Esc closes every dialog.
 pub fn show(edit state: Desk) {
   dialog = state.dialog else return
+  frame = frame_of(dialog, state.game.role.partner())
+  ui.dialog(frame.name, frame.title, width: :fixed(frame.width), gap: 1, () => {
+    match dialog {
+      :notice(message) => notice(edit state, message)
+      :send(step) => confirm_send(edit state, step)
+      :clue_card => clue_card(edit state)
+      :enter_code(entry) => enter_code(edit state, entry)
+      :choose_list(choice) => choose_list(edit state, choice)
+      :name(id, step) => confirm_name(edit state, id, step)
+    }
+
+    if ui.is_pressed(:escape) { state.dialog = none }
+  })
+}
+
+data Frame { name: Text, title: Text, width: Size = 50 }
+
+fn frame_of(dialog: Dialog, partner: Role) -> Frame {
   match dialog {
-    :notice(message) => notice(edit state, message)
-    :send(step) => confirm_send(edit state, step)
-    :clue_card => clue_card(edit state)
-    :enter_code(entry) => enter_code(edit state, entry)
-    :choose_list(choice) => choose_list(edit state, choice)
-    :name(id, step) => confirm_name(edit state, id, step)
+    :notice(_) => Frame { name: "notice", title: "Not yet" }
+    :send(_) => Frame { name: "send", title: "Send your shortlist" }
+    :clue_card => Frame { name: "clue card", title: "Your clue card", width: 51 }
+    :enter_code(_) => Frame { name: "enter code", title: "Enter your partner's code" }
+    :choose_list(choice) => Frame {
+      name: "choose list",
+      title: "Choose the list for {clue.label(partner, choice.id)}",
+      width: 60,
+    }
+    :name(..) => Frame { name: "name", title: "Name the object" }
   }
 }
 
 fn notice(edit state: Desk, message: Str) {
-  ui.dialog("notice", "Not yet", gap: 1, () => {
-    ui.text(message)
-    hints.show([("Esc", "back")])
-    if ui.is_pressed(:escape) or ui.is_pressed(:enter) { state.dialog = none }
-  })
+  ui.text(message)
+  hints.show([("Esc", "back")])
+  if ui.is_pressed(:enter) { state.dialog = none }
 }
 
 // Sending and naming can't be undone, and a paste that the terminal doesn't mark arrives as keys.
@@ -45,72 +67,58 @@ fn is_confirmed(action: Str, edit step: Confirmation) -> Bool {
 }
 
 fn confirm_send(edit state: Desk, take step: Confirmation) {
-  ui.dialog("send", "Send your shortlist", gap: 1, () => {
-    count = state.shortlist.ids().size.with_noun("object", "objects")
-    ui.text("Make a code for {count}? That's your turn.")
-    if is_confirmed("make the code", edit step) { state.send() } else { state.dialog = :send(step) }
-
-    if ui.is_pressed(:escape) { state.dialog = none }
-  })
+  count = state.shortlist.ids().size.with_noun("object", "objects")
+  ui.text("Make a code for {count}? That's your turn.")
+  if is_confirmed("make the code", edit step) { state.send() } else { state.dialog = :send(step) }
 }
 
 fn clue_card(edit state: Desk) {
-  ui.dialog("clue card", "Your clue card", width: :fixed(51), gap: 1, () => {
-    ui.text("Message this to your partner: {state.game.clue_card()}", style: styles.good)
-    ui.text("It puts your four clues on their board. A card is no exchange, and costs no turn.")
-    hints.show([("Esc", "back")])
-    if ui.is_pressed(:escape) or ui.is_pressed(:enter) { state.dialog = none }
-  })
+  ui.text("Message this to your partner: {state.game.clue_card()}", style: styles.good)
+  ui.text("It puts your four clues on their board. A card is no exchange, and costs no turn.")
+  hints.show([("Esc", "back")])
+  if ui.is_pressed(:enter) { state.dialog = none }
 }
 
 fn enter_code(edit state: Desk, take entry: CodeEntry) {
-  ui.dialog("enter code", "Enter your partner's code", gap: 1, () => {
-    is_submitted = entry.field.show()
-    if not entry.problem.is_empty() {
-      ui.text("{entry.problem} No turn was used.", style: styles.bad)
-    }
+  is_submitted = entry.field.show()
+  if not entry.problem.is_empty() {
+    ui.text("{entry.problem} No turn was used.", style: styles.bad)
+  }
 
-    hints.show([("Enter", "open it"), ("Esc", "back")])
+  hints.show([("Enter", "open it"), ("Esc", "back")])
 
-    state.dialog = :enter_code(entry)
-    if is_submitted { state.enter_text(entry.field.text()) }
-    if ui.is_pressed(:escape) { state.dialog = none }
-  })
+  state.dialog = :enter_code(entry)
+  if is_submitted { state.enter_text(entry.field.text()) }
 }
 
 // Every list is offered alike, so that nothing hints at the right one.
 fn choose_list(edit state: Desk, choice: ListChoice) {
   id = choice.id
   received = state.game.received()
-  title = "Choose the list for {clue.label(state.game.role.partner(), id)}"
-  ui.dialog("choose list", title, width: :fixed(60), gap: 1, () => {
-    ui.text(state.game.partner_clues[id].sentence(), style: styles.heading)
-    row = ui.list(
-      "lists",
-      received.size,
-      choice.row,
-      height: :fixed(min(received.size, max_list_rows)),
-      item: at => ui.label(list_summary(state, received[at])),
-    )
-    if state.game.applied[id] is none {
-      hints.show([("↑↓", "list"), ("Enter", "apply"), ("Esc", "back")])
-    } else {
-      hints.show([("↑↓", "list"), ("Enter", "apply"), ("u", "undo the clue"), ("Esc", "back")])
-    }
+  ui.text(state.game.partner_clues[id].sentence(), style: styles.heading)
+  row = ui.list(
+    "lists",
+    received.size,
+    choice.row,
+    height: :fixed(min(received.size, max_list_rows)),
+    item: at => ui.label(list_summary(state, received[at])),
+  )
+  if state.game.applied[id] is none {
+    hints.show([("↑↓", "list"), ("Enter", "apply"), ("Esc", "back")])
+  } else {
+    hints.show([("↑↓", "list"), ("Enter", "apply"), ("u", "undo the clue"), ("Esc", "back")])
+  }
 
-    state.dialog = :choose_list(ListChoice { id, row })
-    if ui.is_pressed(:enter) {
-      state.game.apply(id, :to_list(received[row]))
-      state.dialog = none
-    }
+  state.dialog = :choose_list(ListChoice { id, row })
+  if ui.is_pressed(:enter) {
+    state.game.apply(id, :to_list(received[row]))
+    state.dialog = none
+  }
 
-    if ui.is_pressed(:char('u')) {
-      state.game.undo(id)
-      state.dialog = none
-    }
-
-    if ui.is_pressed(:escape) { state.dialog = none }
-  })
+  if ui.is_pressed(:char('u')) {
+    state.game.undo(id)
+    state.dialog = none
+  }
 }
 
 fn list_summary(state: Desk, at: Size) -> Text {
@@ -119,19 +127,17 @@ fn list_summary(state: Desk, at: Size) -> Text {
 }
 
 fn confirm_name(edit state: Desk, id: ObjectId, take step: Confirmation) {
-  ui.dialog("name", "Name the object", gap: 1, () => {
-    ui.text("Is it No. {id + 1}, the {state.game.half.cards[id].name}?", style: styles.heading)
-    for warning in warnings(state, id) { ui.text(warning, style: styles.bad) }
-    ui.text("Right or wrong, this ends the game.")
-    if is_confirmed("name it", edit step) {
-      state.game.name_object(id)
-      state.dialog = none
-    } else {
-      state.dialog = :name(id, step)
-    }
+  ui.text("Is it No. {id + 1}, the {state.game.half.cards[id].name}?", style: styles.heading)
+  for warning in warnings(state, id) { ui.text(warning, style: styles.bad) }
+  ui.text("Right or wrong, this ends the game.")
+  if is_confirmed("name it", edit step) {
+    state.game.name_object(id)
+    state.dialog = none
+  } else {
+    state.dialog = :name(id, step)
+  }
 
-    if ui.is_pressed(:escape) or ui.is_pressed(:char('n')) { state.dialog = none }
-  })
+  if ui.is_pressed(:char('n')) { state.dialog = none }
 }
 
 // What the board has to say against naming this object.

@@ -1,4 +1,4 @@
-// What it takes to name an object or send a list, neither of which can be undone.
+// Closing a dialog, and what it takes to name an object or send a list, which can't be undone.
 import random
 import tasks
 import server/scenarios
@@ -125,4 +125,20 @@ test "u isn't offered for a clue that isn't applied, and just closes the choice 
   expect offer.contains("Choose the list") and not offer.contains("undo")
   expect not arc.press("u").contains("Choose the list")
   expect arc.state.game.applied.all(how => how is none)
+}
+
+test "Esc closes every dialog, and changes nothing else" {
+  (keys, title) = each(
+    ("3", "Choose the list for C3"),
+    ("e6N4", "Enter your partner's code"),
+    ("k", "Your clue card"),
+    ("n{right}", "Name the object"),
+    ("s{right}", "Send your shortlist"),
+    ("{left}x", "Not yet"),
+  )
+  var arc = Player.new(:archivist)
+  _ = arc.press(pasted("{their_card} {nine}") + " 1")
+  before = copy arc.state
+  expect arc.press(keys).contains(title)
+  expect not arc.press("\x1b").contains(title) and arc.state == before
 }
