@@ -17,7 +17,7 @@ pub type Applied = [Application?; clues_per_hand]
 pub const nothing_applied: Applied = [none; clues_per_hand]
 
 pub fn objects_with(half: Half, column: Column, value: Value) -> Shortlist {
-  Shortlist.matching(id => half.cards[id].facts[column] == value)
+  Shortlist.matching(id => half.entries[id].facts[column] == value)
 }
 
 // The objects in the group that one of this side's clues names, if it names one.
@@ -75,10 +75,10 @@ pub fn rules_out(half: Half, held: Clue, list: Shortlist, value: Value) -> Bool 
 
 fn occurs_on(half: Half, list: Shortlist, column: Column, value: Value) -> Bool {
   claim result
-    == any id in 0..object_count { list.has(id) and half.cards[id].facts[column] == value }
+    == any id in 0..object_count { list.has(id) and half.entries[id].facts[column] == value }
 
   for id in 0..object_count {
-    if list.has(id) and half.cards[id].facts[column] == value { return true }
+    if list.has(id) and half.entries[id].facts[column] == value { return true }
   }
 
   false

@@ -6,7 +6,7 @@ import ./museum { Museum }
 
 spec fn is_in_group(half: Half, id: Int, object: Int) -> Bool {
   half.clues[id].condition is :shared_with(group)
-    and half.cards[object].facts[group.facet.column()] == group.value
+    and half.entries[object].facts[group.facet.column()] == group.value
 }
 
 spec fn has_group(half: Half, list: Shortlist, id: Int) -> Bool {
@@ -32,8 +32,8 @@ spec fn is_explained(half: Half, list: Shortlist, id: Int, object: Int, count: I
 // `half` is what `role` sees of the museum, with clues that suit them.
 pub spec fn is_half_of(half: Half, place: Museum, role: Role) -> Bool {
   (every held in half.clues { held.suits(role) }) and every object in 0..object_count {
-    half.cards[object].facts[0] == place.objects[object].fact(role.facets[0])
-      and half.cards[object].facts[1] == place.objects[object].fact(role.facets[1])
+    half.entries[object].facts[0] == place.objects[object].fact(role.facets[0])
+      and half.entries[object].facts[1] == place.objects[object].fact(role.facets[1])
   }
 }
 
@@ -52,7 +52,7 @@ pub proof fn served_clue_is_sound(
   require theirs.clues[id].condition is :in_family(_) or serves(theirs, list, id)
 
   spec held = theirs.clues[id]
-  spec is_out = rules_out(mine, held, list, mine.cards[object].facts[held.facet.column()])
+  spec is_out = rules_out(mine, held, list, mine.entries[object].facts[held.facet.column()])
   claim if not held.fits(place.objects[object], place) { is_out }
   claim if is_out {
     any other in theirs.clues { not other.fits(place.objects[object], place) }

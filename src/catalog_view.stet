@@ -97,13 +97,13 @@ fn page_tabs(state: Desk) {
 }
 
 fn object_cell(state: Desk, id: ObjectId, column: Size) {
-  card = state.game.half.cards[id]
+  entry = state.game.half.entries[id]
   is_listed = state.shortlist.has(id)
   is_out = not state.passes_filter(id)
   content = match column {
     0 => (if is_listed { "★" } else { " " }) + "{id + 1}".pad_start(3)
-    1 => card.name
-    else => state.game.role.facets[column - 2].value_name(card.facts[column - 2])
+    1 => entry.name
+    else => state.game.role.facets[column - 2].value_name(entry.facts[column - 2])
   }
 
   ui.label(content, style: Style {

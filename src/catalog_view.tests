@@ -1,16 +1,17 @@
 // Compares the whole catalog screen, after drawn keys, with a plain model of the rules in README.md
-// and NOTES.md. The model shares only the dealt cards, the clues and the codes with the program.
+// and NOTES.md. The model shares only the catalog's entries, the clues and the codes with the
+// program.
 import ./clue { Clue, ClueId }
 import ./code
 import ./facts { Role }
 import ./game { Game }
 import ./player { Player, cells, confirm, down, left, pasted, right, single_spaced, tall, up }
-import ./puzzle { Card }
+import ./puzzle { CatalogEntry }
 import ./shortlist { Shortlist }
 
 data Model {
   role: Role,
-  cards: List<Card>,
+  entries: List<CatalogEntry>,
   clues: List<Clue>,
   partner_clues: List<Clue>,
   // for each applied clue, the position of its code if it needs one
@@ -26,7 +27,7 @@ data Model {
 fn Model.of(state: Desk) -> Model {
   Model {
     role: state.game.role,
-    cards: state.game.half.cards,
+    entries: state.game.half.entries,
     clues: state.game.half.clues,
     partner_clues: Game.new(state.game.seed, state.game.role.partner()).half.clues,
   }
@@ -40,7 +41,7 @@ fn Model.clues_against(self, column: Int, value: Int) -> List<Text> {
     held = @partner_clues[at]
     is_named = match held.condition {
       :in_family(family) => min(value / 3, 2) == family
-      :shared_with(_) => @codes[code_at].1.any(id => @cards[id].facts[column] == value)
+      :shared_with(_) => @codes[code_at].1.any(id => @entries[id].facts[column] == value)
     }
 
     is_against = if held.holds { not is_named } else { is_named }
@@ -59,7 +60,7 @@ fn Model.reasons(self, column: Int, value: Int) -> List<Text> {
 }
 
 fn Model.is_ruled_out(self, id: Int) -> Bool {
-  [0, 1].any(column => not @reasons(column, @cards[id].facts[column]).is_empty())
+  [0, 1].any(column => not @reasons(column, @entries[id].facts[column]).is_empty())
 }
 
 fn Model.on_page(self) -> List<Int> {
@@ -81,7 +82,7 @@ fn Model.toggle_stars(edit self, ids: [Int]) {
 fn Model.group(self, at: Int) -> List<Int> {
   :shared_with(named) = @clues[at].condition else return []
   column = @role.facets.find(named.facet) else panic("a holder sees their groups")
-  all_ids().filter(id => @cards[id].facts[column] == named.value)
+  all_ids().filter(id => @entries[id].facts[column] == named.value)
 }
 
 fn label_of(holder: Role, at: Int) -> Text {
@@ -159,7 +160,7 @@ fn Model.play(edit self, step: Step, state: Desk) -> Text {
       @visit(column, 0, "r")
     }
     :star_group(column, value) => {
-      @toggle_stars(all_ids().filter(id => @cards[id].facts[column] == value))
+      @toggle_stars(all_ids().filter(id => @entries[id].facts[column] == value))
       @visit(column, value, " ")
     }
     :star_clue(at) => {
@@ -241,7 +242,7 @@ fn panel_lines(screen: Str, panel: Int) -> List<Text> {
 fn expect_objects(model: Model, role: Role, frame: tui.Frame) {
   ids = model.on_page()
   rows = ids.map(id => {
-    Card { name, facts: [first, second] } = model.cards[id]
+    CatalogEntry { name, facts: [first, second] } = model.entries[id]
     star = if model.starred.has(id) { "★ " } else { "" }
     "{star}{id + 1} {name} {role.facets[0].value_name(first)} {role.facets[1].value_name(second)}"
   })
@@ -264,7 +265,7 @@ fn expect_filter(model: Model, role: Role, screen: Str, column: Column) {
   ids = model.on_page()
   for value in 0..10 {
     mark = if model.reasons(column, value).is_empty() { "" } else { "✗ " }
-    count = ids.count(id => model.cards[id].facts[column] == value)
+    count = ids.count(id => model.entries[id].facts[column] == value)
     tally = if count == 0 { "·" } else { "{count}" }
     expect lines.has("{mark}{role.facets[column].value_name(value)} {tally}")
   }

@@ -67,7 +67,7 @@ pub fn Desk.clues_against_object(self, object: ObjectId) -> List<ClueId> {
 }
 
 pub fn Desk.passes_filter(self, id: ObjectId) -> Bool {
-  [first, second] = @game.half.cards[id].facts
+  [first, second] = @game.half.entries[id].facts
   not @is_out(0, first) and not @is_out(1, second)
 }
 
@@ -99,7 +99,7 @@ pub fn Desk.selected_object(self) -> ObjectId? { @shown().ids().get(@selected_ro
 // How many of the objects on this page have each value.
 pub fn Desk.tallies(self, column: Column) -> [Size; value_count] {
   var counts: [Size; value_count] = [0; value_count]
-  for id in @shown().ids() { counts[@game.half.cards[id].facts[column]] += 1 }
+  for id in @shown().ids() { counts[@game.half.entries[id].facts[column]] += 1 }
   counts
 }
 

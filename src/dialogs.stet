@@ -127,7 +127,7 @@ fn list_summary(state: Desk, at: Size) -> Text {
 }
 
 fn confirm_name(edit state: Desk, id: ObjectId, take step: Confirmation) {
-  ui.text("Is it No. {id + 1}, the {state.game.half.cards[id].name}?", style: styles.heading)
+  ui.text("Is it No. {id + 1}, the {state.game.half.entries[id].name}?", style: styles.heading)
   for warning in warnings(state, id) { ui.text(warning, style: styles.bad) }
   ui.text("Right or wrong, this ends the game.")
   if is_confirmed("name it", edit step) {

@@ -175,7 +175,7 @@ test "partners who swap cards and use their boards find the object at par" {
 test "the object that's named is the one under the cursor, and only the answer wins" {
   var ann = Player.new(each(Role.all))
   id = each(0..50)
-  name = ann.state.game.half.cards[id].name
+  name = ann.state.game.half.entries[id].name
   expect ann.press("{down.repeat(id)}n").contains("Is it No. {id + 1}, the {name}?")
 
   screen = ann.press(confirm)

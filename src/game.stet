@@ -179,7 +179,7 @@ pub fn Game.rules_out(self, id: ClueId, column: Column, value: Value) -> Bool {
 }
 
 pub fn Game.rules_out_object(self, id: ClueId, object: ObjectId) -> Bool {
-  [first, second] = @half.cards[object].facts
+  [first, second] = @half.entries[object].facts
   @rules_out(id, 0, first) or @rules_out(id, 1, second)
 }
 

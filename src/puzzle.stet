@@ -159,11 +159,11 @@ fn par_for(hand: [Clue], other_hand: [Clue]) -> Int {
 }
 
 // An object as one partner sees it. The facts are in the order of their role's facets.
-pub data Card { name: Text, facts: [Value; 2] }
+pub data CatalogEntry { name: Text, facts: [Value; 2] }
 
 // All that one partner may know while the game is on.
-pub data Half { title: Text, cards: List<Card>, clues: List<Clue>, par: Int }
-  where cards.size == object_count and clues.size == clues_per_hand
+pub data Half { title: Text, entries: List<CatalogEntry>, clues: List<Clue>, par: Int }
+  where entries.size == object_count and clues.size == clues_per_hand
 
 pub fn Puzzle.half(self, role: Role) -> Half {
   claim result.clues == if role is :conservator { @conservator_clues } else { @archivist_clues }
@@ -171,10 +171,10 @@ pub fn Puzzle.half(self, role: Role) -> Half {
     not role.sees(held.facet) and role.partner().sees(held.facet)
   }
 
-  claim result.title == @place.title and result.cards.size == object_count
+  claim result.title == @place.title and result.entries.size == object_count
   claim every id, object in @place.objects {
-    result.cards[id].name == object.name
-      and result.cards[id].facts == match role {
+    result.entries[id].name == object.name
+      and result.entries[id].facts == match role {
         :conservator => [object.fact(:material), object.fact(:maker)]
         :archivist => [object.fact(:room), object.fact(:history)]
       }
@@ -183,7 +183,7 @@ pub fn Puzzle.half(self, role: Role) -> Half {
   [first, second] = role.facets
   Half {
     title: @place.title,
-    cards: @place.objects.map(object => Card {
+    entries: @place.objects.map(object => CatalogEntry {
       name: object.name,
       facts: [object.fact(first), object.fact(second)],
     }),

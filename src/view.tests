@@ -38,7 +38,7 @@ test "Space shortlists an object, or a whole group whatever the filter hides" {
 
   _ = ann.press("c{left}" + "x{down}".repeat(10))
   expect ann.press("{left} \t").contains("Your shortlist: 5 objects, 5 ruled out")
-  expect ann.state.shortlist.ids().all(id => ann.state.game.half.cards[id].facts[0] == 0)
+  expect ann.state.shortlist.ids().all(id => ann.state.game.half.entries[id].facts[0] == 0)
 }
 
 test "a shortlists just what's left" {
