@@ -125,8 +125,8 @@ fn filter_panel(edit state: Desk, column: Column) {
     }
 
     if ui.is_pressed(:down) { state.selected_values[column] = (selected + 1) % value_count }
-    if ui.is_pressed(:char('x')) { state.toggle_crossed_out(column) }
-    if ui.is_pressed(:char('r')) { state.reset_filter(column) }
+    if ui.is_pressed(:char('x')) { state.toggle_mark(column) }
+    if ui.is_pressed(:char('r')) { state.clear_marks(column) }
     if ui.is_pressed(:char(' ')) { state.toggle_group(column) }
   })
 }

@@ -17,7 +17,7 @@ data Model {
   // for each applied clue, the position of its code if it needs one
   applied: Map<Int, Int> = Map(),
   is_on_board: Bool = false,
-  crossed_out: Set<(Int, Int)> = Set(),  // (column, value)
+  marks: Set<(Int, Int)> = Set(),  // (column, value)
   starred: Set<Int> = Set(),
   codes: List<(Bool, List<Int>)> = [],  // (was it sent?, its objects)
   page: Int = 0,                        // the catalog, the shortlist, and then each code
@@ -55,7 +55,7 @@ fn Model.clues_against(self, column: Int, value: Int) -> List<Text> {
 
 fn Model.reasons(self, column: Int, value: Int) -> List<Text> {
   var names = @clues_against(column, value)
-  if @crossed_out.has((column, value)) { names.push("your mark") }
+  if @marks.has((column, value)) { names.push("your mark") }
   names
 }
 
@@ -149,14 +149,12 @@ fn Model.play(edit self, step: Step, state: Desk) -> Text {
   match step {
     :cross_out(column, value) => {
       if not @clues_against(column, value).is_empty() { return @visit(column, value, "x\r") }
-      if not @crossed_out.add((column, value)) {
-        @crossed_out.retain(out => out != (column, value))
-      }
+      if not @marks.add((column, value)) { @marks.retain(out => out != (column, value)) }
 
       @visit(column, value, "x")
     }
     :restore(column) => {
-      @crossed_out.retain(out => out.0 != column)
+      @marks.retain(out => out.0 != column)
       @visit(column, 0, "r")
     }
     :star_group(column, value) => {

@@ -44,7 +44,7 @@ fn reasons(state: Desk, column: Column) -> Text {
   value = state.selected_values[column]
   var names =
     state.clues_against(column, value).map(id => clue.label(state.game.role.partner(), id))
-  if state.crossed_out[column][value] { names.push("your mark") }
+  if state.marks[column][value] { names.push("your mark") }
   if names.is_empty() { return "" }
   "{state.game.role.facets[column].value_name(value)} is out: {names.join(", ")}"
 }

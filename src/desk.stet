@@ -1,5 +1,5 @@
-// A partner's work in progress: what they've crossed out, what they've shortlisted and where
-// they're looking.
+// A partner's work in progress: what they've marked, what they've shortlisted and where they're
+// looking.
 part desk_proofs
 
 import unicode
@@ -14,7 +14,8 @@ import ./museum { ObjectId }
 import ./reject { Reject }
 import ./shortlist { Shortlist }
 
-pub type CrossedOut = [[Bool; value_count]; 2]
+// The values that the player has ruled out by hand, in each column.
+pub type Marks = [[Bool; value_count]; 2]
 
 pub type Page = catalog | shortlist | exchange(Size)
 
@@ -37,7 +38,7 @@ pub type Dialog =
 
 pub data Desk {
   game: Game,
-  crossed_out: CrossedOut = [[false; value_count]; 2],  // the player's own marks
+  marks: Marks = [[false; value_count]; 2],
   shortlist: Shortlist = Shortlist {},
   page: Page = :catalog,
   selected_row: Size = 0,
@@ -48,10 +49,9 @@ pub data Desk {
 }
 
 pub fn Desk.is_out(self, column: Column, value: Value) -> Bool {
-  claim result
-    == (@crossed_out[column][value] or any id in 0..4 { @game.rules_out(id, column, value) })
+  claim result == (@marks[column][value] or any id in 0..4 { @game.rules_out(id, column, value) })
 
-  @crossed_out[column][value] or clue_ids.any(id => @game.rules_out(id, column, value))
+  @marks[column][value] or clue_ids.any(id => @game.rules_out(id, column, value))
 }
 
 pub fn Desk.clues_against(self, column: Column, value: Value) -> List<ClueId> {
@@ -117,7 +117,7 @@ pub fn Desk.turn_page(edit self, step: Int) {
   @open_page(pages[(at + step).floor_mod(pages.size)])
 }
 
-pub fn Desk.toggle_crossed_out(edit self, column: Column) {
+pub fn Desk.toggle_mark(edit self, column: Column) {
   spec selected = old @selected_values[column]
   spec is_locked = any id in 0..4 { (old @game).rules_out(id, column, selected) }
 
@@ -125,7 +125,7 @@ pub fn Desk.toggle_crossed_out(edit self, column: Column) {
   claim identical(@game, old @game)
   claim every at: Column {
     every other: Value {
-      (@crossed_out[at][other] != old @crossed_out[at][other])
+      (@marks[at][other] != old @marks[at][other])
         == (at == column and other == selected and not is_locked)
     }
   }
@@ -133,7 +133,7 @@ pub fn Desk.toggle_crossed_out(edit self, column: Column) {
   value = @selected_values[column]
   against = @clues_against(column, value)
   if against.is_empty() {
-    @crossed_out[column][value] = not @crossed_out[column][value]
+    @marks[column][value] = not @marks[column][value]
     return
   }
 
@@ -143,7 +143,7 @@ pub fn Desk.toggle_crossed_out(edit self, column: Column) {
     :notice("{name} is ruled out by {names}.\nx changes only your marks. Undo a clue on the board.")
 }
 
-pub fn Desk.reset_filter(edit self, column: Column) { @crossed_out[column] = [false; value_count] }
+pub fn Desk.clear_marks(edit self, column: Column) { @marks[column] = [false; value_count] }
 
 pub fn Desk.toggle_selected_object(edit self) {
   selected = @selected_object() else return
@@ -272,7 +272,7 @@ fn Desk.open_message(edit self, text: Str) {
   claim if not code.holds_code(text.bytes) { fails and identical(self, old self) }
   claim @game.seed == old @game.seed and @game.role == old @game.role
   claim @game.applied == old @game.applied and @game.named == old @game.named
-  claim @crossed_out == old @crossed_out and @shortlist == old @shortlist
+  claim @marks == old @marks and @shortlist == old @shortlist
   claim if fails and old @game.named is none {
     identical(self, old self)
       and message.codes_from(@game.seed, @game.role.partner(), text).is_empty()

@@ -258,7 +258,7 @@ pub fn enters_one_by_one(edit pasting: Desk, typed: Str) -> ProofOnly<Bool> fail
       and pasting.game.is_my_turn() == by_hand.game.is_my_turn()
       and pasting.game.applied == before.game.applied
       and pasting.game.named is none
-      and pasting.crossed_out == before.crossed_out
+      and pasting.marks == before.marks
       and pasting.shortlist == before.shortlist
   )
 }
@@ -296,7 +296,7 @@ fn enter_by_hand(edit mine: Desk, found: Str) {
 pub proof fn catalog_fits_partner_clues(mine: Desk, theirs: Game, object: ObjectId) {
   require mine.game.seed == theirs.seed, mine.game.role != theirs.role
   require every id in 0..4 { game.is_served(mine.game, theirs, id) }
-  require mine.crossed_out == [[false; value_count]; 2], mine.page is :catalog
+  require mine.marks == [[false; value_count]; 2], mine.page is :catalog
 
   claim mine.shown().has(object) == every id in 0..4 { theirs.clue_fits(id, object) }
 
@@ -317,7 +317,7 @@ pub fn undoes_one_clue(
 
   before = copy mine
   mine.game.undo(id)
-  spec has_other_reason = before.crossed_out[column][value]
+  spec has_other_reason = before.marks[column][value]
     or any other in 0..4 { other != id and before.game.rules_out(other, column, value) }
   proof_only(mine.is_out(column, value) == has_other_reason)
 }

@@ -5,7 +5,7 @@ import json { Json }
 import settings
 import ./board { Applied }
 import ./clue { clues_per_hand }
-import ./desk { CrossedOut, Desk }
+import ./desk { Marks, Desk }
 import ./game { Exchange, Game }
 import ./museum { ObjectId }
 import ./shortlist { Shortlist }
@@ -16,7 +16,7 @@ pub data Progress {
   exchanges: List<Exchange>,
   named: ObjectId?,
   shortlist: Shortlist,
-  crossed_out: CrossedOut,
+  crossed_out: Marks,  // Saved files have the player's marks under this name.
   has_card: Bool = false,
   applied: Applied = board.nothing_applied,
 }
@@ -31,7 +31,7 @@ pub fn Progress.at(state: Desk) -> Progress {
     exchanges: state.game.exchanges,
     named: state.game.named,
     shortlist: state.shortlist,
-    crossed_out: state.crossed_out,
+    crossed_out: state.marks,
     has_card: state.game.has_card(),
     applied: state.game.applied,
   }
@@ -71,7 +71,7 @@ fn Progress.resume(self, take fresh: Game) -> Desk {
   replay_board(edit fresh, @applied)
   if @named is some(id) { fresh.name_object(id) }
 
-  var state = Desk { game: fresh, shortlist: @shortlist, crossed_out: @crossed_out }
+  var state = Desk { game: fresh, shortlist: @shortlist, marks: @crossed_out }
   if Size.of(state.game.exchanges.size - 1) is some(latest) { state.open_page(:exchange(latest)) }
   state
 }
@@ -116,7 +116,7 @@ fn read_game(contents: [u8], fresh: Game) -> Desk {
 }
 
 // Whatever is saved is accepted again, and gives the same codes, board, answer, shortlist and
-// filters.
+// marks.
 pub fn resumes_as_left(left: Desk, fresh: Game) -> Bool {
   claim succeeds and result
 
@@ -133,7 +133,7 @@ pub fn resumes_as_left(left: Desk, fresh: Game) -> Bool {
     and resumed.game.has_card() == left.game.has_card()
     and resumed.game.applied == left.game.applied
     and resumed.shortlist == left.shortlist
-    and resumed.crossed_out == left.crossed_out
+    and resumed.marks == left.marks
 }
 
 // The lock keeps a second window from overwriting this one's moves.

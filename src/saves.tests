@@ -296,8 +296,8 @@ fn sit_down(role: Role) -> HostProcess {
 
 // Only the cursor is forgotten, and the game opens at its latest code.
 fn come_back(twin: Player) -> Player {
-  Desk { game: current, shortlist, crossed_out, .. } = twin.state
-  var state = Desk { game: current, shortlist, crossed_out }
+  Desk { game: current, shortlist, marks, .. } = twin.state
+  var state = Desk { game: current, shortlist, marks }
   if Size.of(current.exchanges.size - 1) is some(latest) { state.page = :exchange(latest) }
   Player.at(state, tall)
 }
