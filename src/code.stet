@@ -6,7 +6,7 @@
 //
 // A clue card has the same form. The seed already gives both sides the clues, so a card only has to
 // show who sent it, and for which seed.
-part code_proofs
+part code_specs, code_proofs
 
 import sha256
 import ./facts { Role }
@@ -101,8 +101,6 @@ fn unpack(digits: [Digit]) -> Shortlist {
   Shortlist { bits }
 }
 
-pub spec fn digits_in(typed: [u8]) -> [Digit] { typed.filter_map(byte => digit_of(byte)) }
-
 fn write_digits(digits: [Digit]) -> Text {
   claim digits_in(result.bytes) == digits
   claim every byte in result.bytes { is_allowed(byte) }
@@ -124,12 +122,6 @@ fn write_digits(digits: [Digit]) -> Text {
   }
 
   written
-}
-
-pub spec fn is_well_formed(typed: [u8]) -> Bool {
-  (every byte in typed { is_allowed(byte) })
-    and digits_in(typed).size == digit_count
-    and digits_in(typed).sum() % 32 == 0
 }
 
 fn read_digits(typed: Str) -> List<Digit> {
@@ -270,111 +262,4 @@ fn has_extra_digit(seed: Seed, digits: [Digit]) -> Bool {
   }
 
   false
-}
-
-// A code is always accepted, and restores exactly the shortlist that was sent.
-pub fn restores_shortlist(seed: Seed, sender: Role, list: Shortlist) -> Bool {
-  claim succeeds and result
-
-  decode(seed, sender, encode(seed, sender, list)) == list
-}
-
-// A code is never taken for one from the other side, whatever the seal's odds.
-pub fn refuses_own_code(seed: Seed, sender: Role, list: Shortlist) -> Bool {
-  claim result
-
-  _ = decode(seed, sender.partner(), encode(seed, sender, list)) catch _ { return true }
-  false
-}
-
-// A shortlist's code is never taken for either side's card.
-pub fn is_never_a_card(seed: Seed, sender: Role, list: Shortlist, holder: Role) -> Bool {
-  claim result
-
-  not is_card(seed, holder, encode(seed, sender, list))
-}
-
-spec fn bare(typed: [u8]) -> [u8] {
-  typed.filter(byte => not (byte is '-' | ' ')).map(byte => byte.upper_ascii())
-}
-
-// `typed` is `sent`, apart from case, dashes and spaces.
-pub spec fn is_copy_of(sent: [u8], typed: [u8]) -> Bool { bare(typed) == bare(sent) }
-
-// `typed` is `sent` with another character at `at`. The same letter in the other case isn't a typo,
-// and nor is a space for a dash.
-spec fn has_one_typo(sent: [u8], typed: [u8], at: Int) -> Bool {
-  typed.size == sent.size
-    and 0 <= at < sent.size
-    and typed[..at] == sent[..at]
-    and typed[at + 1..] == sent[at + 1..]
-    and typed[at].upper_ascii() != sent[at].upper_ascii()
-    and not (typed[at] is '-' | ' ' and sent[at] is '-' | ' ')
-}
-
-// `typed` is `sent` with a character from outside ASCII at `at`, which takes several bytes.
-spec fn has_foreign_typo(sent: [u8], typed: [u8], at: Int) -> Bool {
-  end = at + 1 + typed.size - sent.size
-  0 <= at < sent.size <= typed.size
-    and typed[..at] == sent[..at]
-    and typed[end..] == sent[at + 1..]
-    and every byte in typed[at..end] { byte >= 128 }
-}
-
-pub spec fn has_any_typo(sent: [u8], typed: [u8], at: Int) -> Bool {
-  has_one_typo(sent, typed, at) or has_foreign_typo(sent, typed, at)
-}
-
-// The shortlist in a code, whoever sealed it.
-pub spec fn list_in(typed: [u8]) -> Shortlist {
-  if digits_in(typed).size == digit_count { unpack(digits_in(typed)) } else { Shortlist {} }
-}
-
-spec fn is_alphanumeric(byte: u8) -> Bool { byte is '0'..='9' | 'A'..='Z' | 'a'..='z' }
-
-// Three blocks of five letters and digits, joined by dashes.
-pub spec fn has_blocks(written: [u8]) -> Bool {
-  written.size == 17 and every at in 0..17 {
-    if at == 5 or at == 11 { written[at] == '-' } else { is_alphanumeric(written[at]) }
-  }
-}
-
-// A message has those blocks at `start`, and no other letter or digit touches them.
-pub spec fn is_written_at(text: [u8], start: Int) -> Bool {
-  0 <= start <= text.size - 17
-    and has_blocks(text[start..start + 17])
-    and (start == 0 or not is_alphanumeric(text[start - 1]))
-    and (start + 17 == text.size or not is_alphanumeric(text[start + 17]))
-}
-
-// It has fewer letters and digits than a code, whatever else it has.
-pub spec fn is_too_short(typed: [u8]) -> Bool { typed.count(byte => is_alphanumeric(byte)) < 15 }
-
-// It has more of a code's characters than a code does.
-pub spec fn is_too_long(typed: [u8]) -> Bool { digits_in(typed).size > digit_count }
-
-// Some stretch of it would pass a code's check digit.
-pub spec fn holds_code(text: [u8]) -> Bool {
-  any start in 0..=text.size - 17 { is_well_formed(text[start..start + 17]) }
-}
-
-// It has no dash or space at either end.
-pub spec fn has_firm_ends(typed: [u8]) -> Bool {
-  typed.size > 0 and not (typed[0] is '-' | ' ') and not (typed[typed.size - 1] is '-' | ' ')
-}
-
-// A code with one mistyped character is always refused.
-pub fn refuses_typo(
-  seed: Seed,
-  sender: Role,
-  list: Shortlist,
-  typed: Str,
-  at: Int,
-) -> ProofOnly<Bool> {
-  claim result
-
-  sent = encode(seed, sender, list)
-  proof typo_is_ill_formed(sent.bytes, typed.bytes, at)
-  _ = decode(seed, sender, typed) catch _ { return proof_only(true) }
-  proof_only(not has_one_typo(sent.bytes, typed.bytes, at))
 }

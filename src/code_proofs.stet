@@ -1,7 +1,31 @@
-// Lemmas about copies of a code, typos in one, and trimming it.
+// What's proved of codes. First come three stories, each of which makes a few calls and claims that
+// they end well. The rest are lemmas about copies of a code, typos in one and trimming it, which
+// the stories in desk_proofs.stet rest on. The game runs none of this.
 part of code
 
 import unicode
+
+// A code is always accepted, and restores exactly the shortlist that was sent.
+pub fn restores_shortlist(seed: Seed, sender: Role, list: Shortlist) -> Bool {
+  claim succeeds and result
+
+  decode(seed, sender, encode(seed, sender, list)) == list
+}
+
+// A code is never taken for one from the other side, whatever the seal's odds.
+pub fn refuses_own_code(seed: Seed, sender: Role, list: Shortlist) -> Bool {
+  claim result
+
+  _ = decode(seed, sender.partner(), encode(seed, sender, list)) catch _ { return true }
+  false
+}
+
+// A shortlist's code is never taken for either side's card.
+pub fn is_never_a_card(seed: Seed, sender: Role, list: Shortlist, holder: Role) -> Bool {
+  claim result
+
+  not is_card(seed, holder, encode(seed, sender, list))
+}
 
 // A copy of a code is as good as the code.
 pub proof fn copy_reads_alike(sent: [u8], typed: [u8]) {
@@ -126,15 +150,6 @@ proof fn stretch_of_typo_is_ill_formed(sent: [u8], typed: [u8], at: Int, start: 
 // Likewise for a card's hash. It gives nothing back, since only the game may make a card.
 pub fn hash_card(seed: Seed, sender: Role) { _ = card_digits(seed, sender) }
 
-// `typed` is a code with these digits, and one more somewhere between its ends.
-spec fn has_digit_added(digits: [Digit], typed: [u8]) -> Bool {
-  (every byte in typed { is_allowed(byte) })
-    and digits_in(typed).size == digit_count + 1
-    and any at in 1..digit_count {
-      digits_in(typed)[..at] + digits_in(typed)[at + 1..] == digits
-    }
-}
-
 pub proof fn long_typo_adds_one_digit(sent: [u8], typed: [u8], at: Int) {
   require is_well_formed(sent), has_firm_ends(sent), has_any_typo(sent, typed, at)
 
@@ -158,9 +173,6 @@ pub proof fn long_typo_adds_one_digit(sent: [u8], typed: [u8], at: Int) {
 proof fn digits_are_alphanumeric(typed: [u8]) {
   claim digits_in(typed).size <= typed.count(byte => is_alphanumeric(byte))
 }
-
-// A byte that trimming never removes.
-spec fn is_ink(byte: u8) -> Bool { ' ' < byte < 128 }
 
 proof fn trimming_adds_no_digits(typed: Str) {
   claim digits_in(unicode.trim(typed).bytes).size <= digits_in(typed.bytes).size
