@@ -1,5 +1,5 @@
-// What two partners can rely on, from one's desk to the other's. Nothing calls these functions.
-// Each acts out a story, and its claim says that the story ends well for all inputs.
+// What two partners can rely on, from one's desk to the other's. The game runs none of this. Most
+// of these functions act out a story, and claim that it ends well for all inputs.
 part of desk
 
 // The two desks are the two sides of one game, and neither has ended it.

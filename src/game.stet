@@ -1,6 +1,6 @@
 // One partner's side of a game: whose turn it is, the codes that have passed, and how it ends. The
 // puzzle is private to this module, so the screen can't show more than this partner's half.
-part game_proofs
+part game_board_proofs, game_message_proofs, game_turn_proofs
 
 import ./board { Application, Applied }
 import ./clue { Clue, ClueId, clues_per_hand }

@@ -1,6 +1,4 @@
-// Both sides of one game, for the rules that neither side can see by itself. Nothing calls this
-// code. Its methods are all that partners can do, so the type's claims hold after any play at all,
-// however the codes cross, are delayed or are repeated.
+// Why partners are never both left waiting, and why catching up works. The game runs none of this.
 part of game
 
 // `reader` has entered every code that `writer` has sent.
@@ -17,6 +15,9 @@ pub spec fn has_only_real_codes(reader: Game, writer: Game) -> Bool {
   }
 }
 
+// Both sides of one game, for the rules that neither side can see by itself. Its methods are all
+// that partners can do, so its claims hold after any play at all, however the codes cross, are
+// delayed or are repeated.
 pub type Partners { mine: Game, theirs: Game }
   claim @mine.seed == @theirs.seed and @mine.role != @theirs.role
   claim has_only_real_codes(@mine, @theirs) and has_only_real_codes(@theirs, @mine)
@@ -90,81 +91,4 @@ pub fn catches_up(lost: Game, take fresh: Game) -> Bool {
   }
 
   fresh.exchanges == lost.exchanges and fresh.is_my_turn() == lost.is_my_turn()
-}
-
-// One of this side's own clues is true of the object.
-pub spec fn Game.clue_fits(self, id: ClueId, object: ObjectId) -> Bool {
-  @half.clues[id].fits(@puzzle.museum().objects[object], @puzzle.museum())
-}
-
-// The clue is applied, and if it's a group clue, to a list that its holder's page says serves it.
-pub spec fn is_served(mine: Game, theirs: Game, id: ClueId) -> Bool {
-  match mine.applied[id] {
-    none => false
-    some(:outright) => true
-    some(:to_list(at)) => board.serves(theirs.half, mine.exchanges[at].list, id)
-  }
-}
-
-pub proof fn served_clue_is_sound(mine: Game, theirs: Game, id: ClueId, object: ObjectId) {
-  require mine.seed == theirs.seed, mine.role != theirs.role, is_served(mine, theirs, id)
-
-  spec place = theirs.puzzle.museum()
-  claim if not theirs.clue_fits(id, object) { mine.rules_out_object(id, object) }
-  claim if mine.rules_out_object(id, object) {
-    any other in 0..clues_per_hand { not theirs.clue_fits(other, object) }
-  }
-
-  list = if mine.applied[id] is some(:to_list(at)) { mine.exchanges[at].list } else { Shortlist {} }
-  board.served_clue_is_sound(place, theirs.role, theirs.half, mine.half, list, id, object)
-}
-
-// The exchanges once each of the partner's good codes has been entered in turn. `card` is the
-// digits of their card.
-pub spec fn exchanges_after(before: Game, card: [code.Digit], codes: [Str]) -> [Exchange] {
-  claim every typed in codes {
-    code.digits_in(typed.bytes) == card
-      or result.has(Exchange { sender: before.role.partner(), list: code.list_in(typed.bytes) })
-  }
-
-  if codes.size == 0 { return before.exchanges }
-
-  (earlier, typed) = (exchanges_after(before, card, codes[..codes.size - 1]), codes[codes.size - 1])
-  received = Exchange { sender: before.role.partner(), list: code.list_in(typed.bytes) }
-  if code.digits_in(typed.bytes) == card or earlier.has(received) {
-    earlier
-  } else {
-    earlier + [received]
-  }
-}
-
-pub spec fn has_entered(before: Game, after: Game, card: [code.Digit], codes: [Str]) -> Bool {
-  after.exchanges == exchanges_after(before, card, codes)
-    and after.has_card()
-      == (before.has_card() or any typed in codes { code.digits_in(typed.bytes) == card })
-}
-
-// `after` is `before` with one of the partner's good codes entered.
-pub spec fn has_entered_one(before: Game, after: Game, card: [code.Digit], typed: Str) -> Bool {
-  received = Exchange { sender: before.role.partner(), list: code.list_in(typed.bytes) }
-  if code.digits_in(typed.bytes) == card {
-    after.has_card() and after.exchanges == before.exchanges
-  } else {
-    counts_once(before, after, received)
-  }
-}
-
-pub proof fn one_more_code(
-  first: Game,
-  before: Game,
-  after: Game,
-  card: [code.Digit],
-  codes: [Str],
-  at: Int,
-) {
-  require 0 <= at < codes.size, first.role == before.role
-  require has_entered(first, before, card, codes[..at]),
-    has_entered_one(before, after, card, codes[at])
-
-  claim has_entered(first, after, card, codes[..at + 1])
 }
