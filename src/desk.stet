@@ -238,6 +238,15 @@ pub fn Desk.paste(edit self, text: Str) {
 
 // Takes a code or a whole message. One that's refused stays in the dialog, to be corrected.
 pub fn Desk.enter_text(edit self, typed: Str) {
+  // A message that's longer than a code enters all of the partner's codes that are found in it.
+  spec before = old @game
+  spec text = unicode.trim(typed)
+  spec codes = message.codes_from(before.seed, before.role.partner(), text)
+  spec is_message = text.size > 17 and not code.stands_alone(before.seed, text)
+  claim if before.named is none and is_message and not codes.is_empty() {
+    game.has_entered(before, @game, code.card_digits(before.seed, before.role.partner()), codes)
+  }
+
   trimmed = unicode.trim(typed)
   is_one_code = code.stands_alone(@game.seed, trimmed)
     or reject.stands_alone(@game.seed, @game.role.partner(), trimmed)

@@ -56,7 +56,14 @@ pub fn hands_over_turn(edit sender: Desk, edit receiver: Desk) -> ProofOnly<Bool
   }
 
   sent = sender.code_on_page() else return proof_only(false)
+  prove unicode.trim(sent) == sent
+  prove code.restores_shortlist(sender.game.seed, sender.game.role, sender_before.shortlist)
   receiver.enter_text(sent)
+  prove game.counts_once(receiver_before.game, receiver.game, game.Exchange {
+    sender: sender.game.role,
+    list: sender_before.shortlist,
+  })
+
   proof_only(
     if game.has_only_real_codes(receiver_before.game, sender_before.game) {
       not sender.game.is_my_turn()
@@ -208,9 +215,11 @@ pub fn delivers_in_message(
   prove if is_there { shaped.has(written) }
   prove if is_there { codes.has(written) }
 
+  // A good code would stand alone if it were the whole text, so this is read as a message.
+  prove if is_there { text.size > 17 }
   spec before = receiver.game
   receiver.enter_text(typed)
-  prove game.has_entered(before, receiver.game, card, codes)
+  prove if is_there { game.has_entered(before, receiver.game, card, codes) }
   prove if is_there and is_card { receiver.game.has_card() }
   prove if is_there and not is_card {
     receiver.game.exchanges.has(game.Exchange { sender: role, list })
