@@ -147,9 +147,6 @@ proof fn stretch_of_typo_is_ill_formed(sent: [u8], typed: [u8], at: Int, start: 
   }
 }
 
-// Likewise for a card's hash. It gives nothing back, since only the game may make a card.
-pub fn hash_card(seed: Seed, sender: Role) { _ = card_digits(seed, sender) }
-
 pub proof fn long_typo_adds_one_digit(sent: [u8], typed: [u8], at: Int) {
   require is_well_formed(sent), has_firm_ends(sent), has_any_typo(sent, typed, at)
 
@@ -197,3 +194,14 @@ proof fn no_digits_in(typed: [u8], start: Int, end: Int) {
 
   claim digits_in(typed).size == digits_in(typed[..start]).size + digits_in(typed[end..]).size
 }
+
+// Works out a card and throws it away, for the sake of the story enters_one_by_one.
+//
+// The prover will reason about a function's answer only if it knows that there is one. card_digits
+// builds a string from the seed, and a seed can be any length, so for all that the prover knows, it
+// could run out of memory instead. But a story's claim is only about the runs that reach its end.
+// So once the story has called this, the prover may take it that the card exists.
+//
+// The story can't call card_digits itself, since package.stet keeps that from other modules, so
+// that the screen can't make the partner's card. That's also why this returns nothing.
+pub fn work_out_card(seed: Seed, sender: Role) { _ = card_digits(seed, sender) }

@@ -140,10 +140,6 @@ pub fn refuses_typo(
     sender.code_on_page() else return proof_only(true)
   }
 
-  // This is always true of `sent`. It's asked so that the code's seal is really worked out, since
-  // the prover knows nothing about a hash until the story has seen it finish.
-  if not code.is_from_either_side(sender.game.seed, sent) { return proof_only(false) }
-
   trimmed = unicode.trim(typed)
   spec is_code = code.is_copy_of(sent.bytes, meant.bytes) and code.has_firm_ends(meant.bytes)
   spec is_bare_typo = code.has_any_typo(meant.bytes, typed.bytes, at)
@@ -205,7 +201,6 @@ pub fn delivers_in_message(
   spec is_there =
     code.is_written_at(text.bytes, start) and code.is_copy_of(sent.bytes, written.bytes)
   proof code.copy_reads_alike(sent.bytes, written.bytes)
-  code.hash_card(chosen, role)
   spec card = code.card_digits(chosen, role)
   is_good = code.is_from(chosen, role, written)
   prove if is_there { is_good }
@@ -245,7 +240,8 @@ pub fn enters_one_by_one(edit pasting: Desk, typed: Str) -> ProofOnly<Bool> fail
   (chosen, partner, text) = (before.game.seed, before.game.role.partner(), unicode.trim(typed))
   if before.game.named is not none or code.stands_alone(chosen, text) { return proof_only(true) }
 
-  code.hash_card(chosen, partner)
+  // This changes nothing. It lets the proof speak of the card, as its own comment explains.
+  code.work_out_card(chosen, partner)
   spec card = code.card_digits(chosen, partner)
   codes = message.codes_from(chosen, partner, text)
   var by_hand = copy before
@@ -272,6 +268,7 @@ pub fn enters_one_by_one(edit pasting: Desk, typed: Str) -> ProofOnly<Bool> fail
   )
 }
 
+// One step of that story: a code from the message is entered by itself.
 fn enter_by_hand(edit mine: Desk, found: Str) {
   spec before = old mine.game
   spec card = code.card_digits(before.seed, before.role.partner())
@@ -286,7 +283,6 @@ fn enter_by_hand(edit mine: Desk, found: Str) {
   }
 
   (chosen, partner) = (copy mine.game.seed, mine.game.role.partner())
-  code.hash_card(chosen, partner)
   trimmed = unicode.trim(found)
   is_good = code.is_from(chosen, partner, trimmed)
   is_card = code.is_card(chosen, partner, trimmed)
