@@ -159,9 +159,9 @@ pub proof fn long_typo_adds_one_digit(sent: [u8], typed: [u8], at: Int) {
     }
 
     digits_around(typed, at)
+
+    // The only typo that adds a digit is one that puts it in place of a dash or a space.
     prove digit_of(sent[at]) is none and digit_of(typed[at]) is not none
-    digits_by_thirds(sent, at, at + 1)
-    digits_by_thirds(typed, at, at + 1)
     place = digits_in(sent[..at]).size
     prove digits_in(typed)[..place] + digits_in(typed)[place + 1..] == digits_in(sent)
   }

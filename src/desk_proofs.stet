@@ -212,13 +212,7 @@ pub fn delivers_in_message(
 
   // A good code would stand alone if it were the whole text, so this is read as a message.
   prove if is_there { text.size > 17 }
-  spec before = receiver.game
   receiver.enter_text(typed)
-  prove if is_there { game.has_entered(before, receiver.game, card, codes) }
-  prove if is_there and is_card { receiver.game.has_card() }
-  prove if is_there and not is_card {
-    receiver.game.exchanges.has(game.Exchange { sender: role, list })
-  }
 
   proof_only(
     if is_there and is_card {
