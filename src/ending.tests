@@ -1,11 +1,11 @@
-// Two players solve whole puzzles as people would: they read the clues' words and the tallies off
-// their screens, and press keys. They never look at the program's own idea of a clue.
+// Whole games, and how they end. Two scripted players solve puzzles as people would: they read the
+// clues' words and the tallies off their screens, and never the program's own idea of a clue.
 import tasks
 import server/scenarios
 import ./facts { Role }
 import ./machine { leave, on_machine, press, screen_of, start }
 import ./player { Player, cells, confirm, down, left, pasted, right }
-import ./samples { nine, numbers, their_card }
+import ./samples { five, nine, numbers, own_card, own_list, their_card }
 import ./shortlist { Shortlist }
 
 // A value in a filter panel, whose column is 0 or 1.
@@ -209,6 +209,33 @@ test "the ending still shows a code that may not have been passed on" {
   _ = ann.press(" ")
   sent = ann.send()
   expect ann.press("n{confirm}").contains("Your last code was {sent}")
+}
+
+// Keep these steps the same as the table in README.md.
+test "the whole game in README.md plays as shown, with its codes pasted or typed" with scenarios {
+  is_typed = each(false, true)
+  left_over = "K222J-64232-RHAQN"
+  on_machine(() => {
+    (con, arc) = (start(`"paper moon" conservator`), start(`"paper moon" archivist`))
+    press(con, "\rk", their_card)
+    press(arc, "\rk", own_card)
+    if is_typed {
+      for window in [con, arc] { press(window, "\r", "Catalog: 50 of 50") }
+    }
+
+    press(con, entering(own_card, is_typed) + "1b23s{confirm}", nine)
+    press(arc, entering(their_card, is_typed) + "1", "✓ applied")
+    press(arc, entering(nine, is_typed) + "2\r3\rb234s{confirm}", own_list)
+    press(con, entering(own_list, is_typed) + "b2\r3\r4\rb4s{confirm}", five)
+    press(arc, entering(five, is_typed) + "b4\r\tas{confirm}", left_over)
+    press(con, entering(left_over, is_typed) + down + down, "6 objects, 5 ruled out")
+    press(con, "n{confirm}", "You found it: 4 exchanges, par 4.")
+    press(arc, "{down}{down}n{confirm}", "You found it: 4 exchanges, par 4.")
+  })
+}
+
+fn entering(sent: Str, is_typed: Bool) -> Text {
+  if is_typed { "e{sent}\r" } else { pasted(sent) }
 }
 
 // The answer is never in a group that a clue names, and here that settles it.
